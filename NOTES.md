@@ -1,0 +1,16 @@
+# Notes
+
+## Open questions about the spec
+- **What unit is a corrected time in?** The spec doesn't say. `RaceResult` uses whole milliseconds, and leaves the handicap sum and its rounding to the caller.
+- **How do classes sort?** By the bytes of their names, so "ILCA 10" comes before "ILCA 4", and "Zephyr" before "aero". A caller who wants another order can use a number for the class.
+
+## Rules that must always hold
+1. Sorting my keys by their bytes puts them in the same order as comparing their tuples field by field, even with negative numbers, zero bytes, or a descending string that's a prefix of another.
+2. Boats are ranked by class, then by most laps, then by lowest corrected time.
+3. Decoding a key gives me exactly the tuple that I put in.
+4. Bytes that no tuple could have produced are refused, and never crash my program.
+5. Appending a key leaves what's already in my buffer alone, and allocates nothing for a field.
+6. A few million results encode and decode in a second or two.
+
+## Other rules
+- `RaceResult` accepts any Int for laps and for time. Whether a result makes sense is the caller's business.

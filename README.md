@@ -1,0 +1,3 @@
+# regatta_keys
+
+Turns tuples into byte strings that sort in the same order. SPEC.md says what it has to do.
