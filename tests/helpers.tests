@@ -1,0 +1,14 @@
+import codec
+import regatta_keys { Sortable, decode, encode }
+
+// Returns the bytes that a text such as "7f ff" spells.
+pub fn hex(digits: Str) -> List<u8> {
+  codec.from_hex(digits.replace(" ", "")) else panic("a test's hex is well formed")
+}
+
+// Checks that the keys of two values compare as the values do, and decode to them.
+pub fn expect_same_order<T: Sortable + Owned + Ordered>(a: T, b: T) {
+  expect (encode(a) < encode(b)) == (a < b)
+  expect (encode(a) == encode(b)) == (a == b)
+  expect decode<T>(encode(a)) == a
+}
