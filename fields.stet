@@ -6,12 +6,13 @@
 pub type Order = ascending | descending
 
 // Why some bytes aren't a key. Each case has the offset at which the problem starts.
-pub type Malformed = truncated(Size) | trailing_bytes(Size)
+pub type Malformed = truncated(Size) | broken_rule(Size) | trailing_bytes(Size)
 
 Malformed is Shown {
   fn text(self) -> Text {
     match self {
       :truncated(at) => "the key ends inside the field that starts at byte {at}"
+      :broken_rule(at) => "the value at byte {at} breaks a rule of its type"
       :trailing_bytes(at) => "there's more after the key's last field, at byte {at}"
     }
   }
@@ -19,6 +20,13 @@ Malformed is Shown {
 
 // The number of bytes in an integer field.
 pub type Width = Int where it == 1 or it == 2 or it == 4 or it == 8
+
+// Returns the order of a field that's declared `inner`, in a record that's itself in this order.
+pub table Order.nested(self, inner: Order) -> Order {
+  :ascending  | :ascending  => :ascending
+  :descending | :descending => :ascending
+  _           | _           => :descending
+}
 
 // What a field's bytes are XORed with, eight at a time.
 fn Order.mask(self) -> u64 {

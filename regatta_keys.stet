@@ -1,10 +1,17 @@
 // Turns tuples into byte strings, called keys, that sort in the same order as the tuples do.
+//
+// A key's type describes its fields. It may be a tuple, such as `(u8, Descending<Int>, Int)`, or a
+// record, whose fields count in the order in which they're declared:
+//
+//   data Score { heat: u8, points: Int, penalty: Int }
+//   Score is Sortable { points as :descending }
 
 pub module
 
 // Keys may come from outside, so every index, shift and sum has to be proved safe.
 must only panic explicitly
 
+import type_parts { Unmet }
 import ./fields { Reader }
 
 pub type Order = fields.Order
@@ -12,10 +19,18 @@ pub type Malformed = fields.Malformed
 
 // A type whose values can be keys. Only this package gives the members, so that what it promises
 // about order holds for every such type.
-pub trait Sortable {
+pub trait Sortable reads, builds {
+  note Order
   internal write(self, edit out: List<u8>, order: Order)
   internal read(edit reader: Reader, order: Order) -> Self fails Malformed
 }
+
+// Reverses the order of one field of a tuple. Write it as `Descending(laps)`.
+pub data Descending<T> { value: T }
+
+pub Descending<T: Sortable> is Sortable { value as :descending }
+
+pub fn Descending.new(take value: T) -> Descending<T> { Descending { value } }
 
 // Appends the key of a value to `out`. It allocates only if `out` has to grow.
 pub fn append<T: Sortable>(edit out: List<u8>, value: T) { value.write(edit out, :ascending) }
@@ -33,6 +48,38 @@ pub fn decode<T: Sortable + Owned>(key: [u8]) -> T fails Malformed {
   value = T.read(edit reader, :ascending)
   if reader.at < key.size { fail :trailing_bytes(reader.at) }
   value
+}
+
+// The key of a tuple or a record is its fields' keys, one after another.
+every record of Sortable is Sortable {
+  fn write(self, edit out: List<u8>, order: Order) {
+    for part in Self {
+      self[part].write(edit out, order.nested(part.note else :ascending))
+    }
+  }
+
+  fn read(edit reader: Reader, order: Order) -> Self {
+    start = reader.at
+    Self {
+      for part<F> => F.read(edit reader, order.nested(part.note else :ascending))
+    } catch Unmet(_) {
+      fail Malformed.broken_rule(start)
+    }
+  }
+}
+
+// A refined or distinct type has the key of the type beneath it.
+every wrapper of Sortable is Sortable {
+  fn write(self, edit out: List<u8>, order: Order) {
+    for part in Self { self[part].write(edit out, order) }
+  }
+
+  fn read(edit reader: Reader, order: Order) -> Self {
+    start = reader.at
+    Self { for _<F> => F.read(edit reader, order) } catch Unmet(_) {
+      fail Malformed.broken_rule(start)
+    }
+  }
 }
 
 // A signed integer has its sign bit flipped, which puts the negative numbers first.

@@ -1,0 +1,60 @@
+import regatta_keys { Descending, Sortable, decode, encode }
+import ./helpers { expect_same_order, hex }
+
+// Few enough values that fields often tie.
+type Small = i8 where -1 <= it <= 1
+
+data Score { heat: Small, points: Small, penalty: Int }
+Score is Sortable { points as :descending }
+
+test "a descending field has its bytes inverted" {
+  expect encode(Descending(1)) == hex("7f ff ff ff ff ff ff fe")
+  expect encode((u8(1), Descending(u16(2)), i8(3))) == hex("01 ff fd 83")
+}
+
+test "tuples keep their order" (a: (Small, Small, Int), b: (Small, Small, Int)) {
+  expect_same_order(a, b)
+}
+
+test "a record sorts by each field in turn, in that field's order" (a: Score, b: Score) {
+  expect (encode(a) < encode(b)) == ((a.heat, b.points, a.penalty) < (b.heat, a.points, b.penalty))
+  expect decode<Score>(encode(a)) == a
+}
+
+test "a record has the key of the same tuple" (score: Score) {
+  expect encode(score) == encode((score.heat, Descending(score.points), score.penalty))
+}
+
+test "a descending record reverses each field, even one that's descending" (a: Score, b: Score) {
+  expect (encode(Descending(a)) < encode(Descending(b))) == (encode(b) < encode(a))
+  expect decode<Descending<Score>>(encode(Descending(a))).value == a
+}
+
+test "a tuple that's cut short is refused at the field that's incomplete" {
+  expect decode<(u8, u16)>(hex("01")) fails :truncated(1)
+  expect decode<(u8, u16)>(hex("01 02")) fails :truncated(1)
+}
+
+data Span { first: u8, last: u8 } where first <= last
+
+test "a value that its type rules out is refused" {
+  expect decode<(u8, Small)>(hex("00 81")) == (0, 1)
+  expect decode<(u8, Small)>(hex("00 82")) fails :broken_rule(1)
+  expect decode<(u8, Span)>(hex("00 01 02")).1 == Span { first: 1, last: 2 }
+  expect decode<(u8, Span)>(hex("00 02 01")) fails :broken_rule(1)
+}
+
+type SailNumber = distinct u16
+
+type Entry { sail: SailNumber, crew: u8 }
+
+Entry is Sortable {
+  may read, build
+  sail as :descending
+}
+
+test "private fields and distinct types can be in a key" {
+  entry = Entry { sail: SailNumber(258), crew: 2 }
+  expect encode(entry) == hex("fe fd 02")
+  expect decode<Entry>(hex("fe fd 02")) == entry
+}
