@@ -6,17 +6,29 @@
 pub type Order = ascending | descending
 
 // Why some bytes aren't a key. Each case has the offset at which the problem starts.
-pub type Malformed = truncated(Size) | broken_rule(Size) | trailing_bytes(Size)
+pub type Malformed =
+  | truncated(Size)
+  | bad_escape(Size)
+  | not_utf8(Size)
+  | broken_rule(Size)
+  | trailing_bytes(Size)
 
 Malformed is Shown {
   fn text(self) -> Text {
     match self {
       :truncated(at) => "the key ends inside the field that starts at byte {at}"
+      :bad_escape(at) => "the escape at byte {at} stands for nothing"
+      :not_utf8(at) => "the text that starts at byte {at} isn't UTF-8"
       :broken_rule(at) => "the value at byte {at} breaks a rule of its type"
       :trailing_bytes(at) => "there's more after the key's last field, at byte {at}"
     }
   }
 }
+
+// A string ends in the terminator. Inside it, 0 is written as 1 1, and 1 as 1 2. So the terminator
+// sorts before anything that could come in its place, and the other bytes keep their order.
+const terminator: u8 = 0
+const escape: u8 = 1
 
 // The number of bytes in an integer field.
 pub type Width = Int where it == 1 or it == 2 or it == 4 or it == 8
@@ -47,6 +59,39 @@ pub inline fn put_integer(edit out: List<u8>, bits: u64, width: Width, order: Or
   }
 }
 
+// Appends a string's bytes, escaped, and then the terminator.
+pub fn put_string(edit out: List<u8>, string: [u8], order: Order) {
+  mask = order.mask()
+  var rest = string
+  loop {
+    // Storing a whole word and dropping its end is faster than copying a varying number of bytes.
+    word = rest.load_le64_padded()
+    count = plain_count(word)
+    start = out.size
+    out.put_le64(word ^ mask)
+    if count >= rest.size and count < 8 {
+      out.truncate(start + count + 1)  // The word's first byte of padding is the terminator.
+      return
+    }
+
+    rest = rest[count..]
+    if count < 8 {
+      out.truncate(start + count)
+      out.push(escape ^ u8.wrap(mask))
+      out.push((rest[0] + 1) ^ u8.wrap(mask))
+      rest = rest[1..]
+    }
+  }
+}
+
+// Returns how many of a word's bytes, from the lowest, come before any terminator or escape.
+fn plain_count(word: u64) -> Int {
+  // Subtracting 2 turns on a byte's top bit only if it's 0 or 1. Its borrow may mark higher bytes
+  // too, but never lower ones.
+  marks = (word -% 0x0202_0202_0202_0202) & ~word & 0x8080_8080_8080_8080
+  marks.trailing_zeros() / 8
+}
+
 pub type Reader { input: [u8], pub readonly at: Size } where at <= input.size
 
 pub fn Reader.new(input: [u8]) -> Reader { Reader { input, at: 0 } }
@@ -63,4 +108,36 @@ pub inline fn Reader.integer(edit self, width: Width, order: Order) -> u64 fails
 
   @at += width
   stored ^ order.mask()
+}
+
+// Reads a string field, and returns its bytes with the escapes undone.
+pub fn Reader.string(edit self, order: Order) -> List<u8> fails Malformed {
+  mask = order.mask()
+  var string = List<u8>(), at = @at
+  loop {
+    word = @input[at..].load_le64_padded() ^ mask
+    count = plain_count(word)
+    if count >= @input.size - at { fail :truncated(@at) }
+
+    size = string.size
+    string.put_le64(word)
+    string.truncate(size + count)
+    at += count
+    if count == 8 { continue }
+
+    if @input[at] ^ u8.wrap(mask) == terminator {
+      @at = at + 1
+      return string
+    }
+
+    code = (@input.get(at + 1) else fail :truncated(@at)) ^ u8.wrap(mask)
+    if code != 1 and code != 2 { fail :bad_escape(at) }
+    string.push(code - 1)
+    at += 2
+  }
+}
+
+pub fn Reader.text(edit self, order: Order) -> Text fails Malformed {
+  start = @at
+  @string(order).into_text() else fail :not_utf8(start)
 }

@@ -11,7 +11,7 @@ pub module
 // Keys may come from outside, so every index, shift and sum has to be proved safe.
 must only panic explicitly
 
-import type_parts { Unmet }
+import type_parts { Slice, Unmet }
 import ./fields { Reader }
 
 pub type Order = fields.Order
@@ -80,6 +80,48 @@ every wrapper of Sortable is Sortable {
       fail Malformed.broken_rule(start)
     }
   }
+}
+
+Text is Sortable {
+  fn write(self, edit out: List<u8>, order: Order) { fields.put_string(edit out, self, order) }
+  fn read(edit reader: Reader, order: Order) -> Text { reader.text(order) }
+}
+
+List<T: Byte> is Sortable {
+  fn write(self, edit out: List<u8>, order: Order) {
+    fields.put_string(edit out, T.as_bytes(self), order)
+  }
+
+  fn read(edit reader: Reader, order: Order) -> List<T> { T.from_bytes(reader.string(order)) }
+}
+
+// A borrowed string has the same key as an owned one, so a tuple needn't copy what it names. It
+// can't be read back as a borrow, since a key doesn't hold the string's own bytes.
+
+Str is Sortable {
+  fn write(self, edit out: List<u8>, order: Order) { fields.put_string(edit out, self, order) }
+  fn read(edit _reader: Reader, _order: Order) -> Str { borrow_was_decoded() }
+}
+
+Slice<T: Byte> is Sortable {
+  fn write(self, edit out: List<u8>, order: Order) {
+    fields.put_string(edit out, T.as_bytes(self), order)
+  }
+
+  fn read(edit _reader: Reader, _order: Order) -> [T] { borrow_was_decoded() }
+}
+
+fn borrow_was_decoded() -> never { panic("only a type that's Owned can be decoded") }
+
+// A line has to be for every List, so this narrows those above to lists of u8.
+trait Byte {
+  as_bytes(items: [Self]) -> [u8]
+  from_bytes(take bytes: List<u8>) -> List<Self>
+}
+
+u8 is Byte {
+  fn as_bytes(items: [u8]) -> [u8] { items }
+  fn from_bytes(take bytes: List<u8>) -> List<u8> { bytes }
 }
 
 // A signed integer has its sign bit flipped, which puts the negative numbers first.
