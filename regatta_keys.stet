@@ -44,10 +44,16 @@ pub fn encode<T: Sortable>(value: T) -> List<u8> {
 
 // Returns the value whose key this is, or fails if no T has this key.
 pub fn decode<T: Sortable + Owned>(key: [u8]) -> T fails Malformed {
-  var reader = Reader(key)
-  value = T.read(edit reader, :ascending)
-  if reader.at < key.size { fail :trailing_bytes(reader.at) }
+  (value, size) = decode_first<T>(key)
+  if size < key.size { fail :trailing_bytes(size) }
   value
+}
+
+// Decodes the key at the start of some bytes, and returns its value and how many bytes it took.
+pub fn decode_first<T: Sortable + Owned>(bytes: [u8]) -> (T, Size) fails Malformed {
+  var reader = Reader(bytes)
+  value = T.read(edit reader, :ascending)
+  (value, reader.at)
 }
 
 // The key of a tuple or a record is its fields' keys, one after another.

@@ -1,4 +1,4 @@
-import regatta_keys { Descending, Sortable, decode, encode }
+import regatta_keys { Descending, Sortable, append, decode, decode_first, encode }
 import ./helpers { expect_same_order, hex }
 
 // Few enough values that fields often tie.
@@ -57,4 +57,43 @@ test "private fields and distinct types can be in a key" {
   entry = Entry { sail: SailNumber(258), crew: 2 }
   expect encode(entry) == hex("fe fd 02")
   expect decode<Entry>(hex("fe fd 02")) == entry
+}
+
+type Row = (Descending<Text>, List<u8>, Int)
+
+test "keys that share a buffer are read back one by one" (rows: List<Row>) {
+  var buffer = List<u8>()
+  for row in rows { append(edit buffer, row) }
+
+  var at = 0
+  for row in rows {
+    (decoded, size) = decode_first<Row>(buffer[at..])
+    expect decoded == row
+    at += size
+  }
+
+  expect at == buffer.size
+}
+
+test "a key starts with the key of its first fields, and of no others" (row: Row, other: Text) {
+  expect encode(row).starts_with(encode(row.0))
+  expect encode(row).starts_with(encode((row.0, row.1)))
+  expect encode(row).starts_with(encode(Descending(other))) == (other == row.0.value)
+}
+
+test "a key that's cut short anywhere is refused" (row: Row) {
+  key = encode(row)
+  for size in 0..key.size { expect decode<Row>(key[..size]) fails :truncated(_) }
+}
+
+test "a damaged key is refused, or is exactly the key of another tuple" (row: Row) {
+  key = encode(row)
+  for at in 0..key.size {
+    for byte in [u8(0x00), 0x01, 0x02, 0x80, 0xfe, 0xff] {
+      var damaged = copy key
+      damaged[at] = byte
+      other = decode<Row>(damaged) catch _ { continue }
+      expect encode(other) == damaged
+    }
+  }
 }
