@@ -25,6 +25,11 @@ pub trait Sortable reads, builds {
   internal read(edit reader: Reader, order: Order) -> Self fails Malformed
 }
 
+// One boat's result. Its key sorts by class, then by most laps, then by lowest corrected time.
+pub data RaceResult { class: Text, laps: Int, corrected_ms: Int }
+
+pub RaceResult is Sortable { laps as :descending }
+
 // Reverses the order of one field of a tuple. Write it as `Descending(laps)`.
 pub data Descending<T> { value: T }
 

@@ -1,0 +1,47 @@
+import regatta_keys { Descending, RaceResult, decode, encode }
+import ./helpers { hex }
+
+// The race officer's rule, in the spec's words.
+fn ranks_before(a: RaceResult, b: RaceResult) -> Bool {
+  if a.class != b.class { return a.class < b.class }
+  if a.laps != b.laps { return a.laps > b.laps }
+  a.corrected_ms < b.corrected_ms
+}
+
+test "a result's key, worked by hand" {
+  key = hex("4a 37 30 00  7f ff ff ff ff ff ff fc  80 00 00 00 00 00 01 02")
+  expect encode(RaceResult { class: "J70", laps: 3, corrected_ms: 258 }) == key
+  expect encode(("J70", Descending(3), 258)) == key
+  expect decode<RaceResult>(key) == RaceResult { class: "J70", laps: 3, corrected_ms: 258 }
+}
+
+test "keys rank results as a race officer does" (a: RaceResult, other: RaceResult) {
+  // Generated results seldom tie, so this copies the leading fields.
+  ties = each(0..=3)
+  b = RaceResult {
+    class: if ties >= 1 { a.class } else { other.class },
+    laps: if ties >= 2 { a.laps } else { other.laps },
+    corrected_ms: if ties >= 3 { a.corrected_ms } else { other.corrected_ms },
+  }
+
+  expect (encode(a) < encode(b)) == ranks_before(a, b)
+  expect (encode(a) == encode(b)) == (a == b)
+  expect decode<RaceResult>(encode(b)) == b
+}
+
+test "no time is good enough to make up for a lap, and no lap count changes a boat's class" {
+  (least, most) = (Int.min_value(), Int.max_value())
+  ranking = [
+    RaceResult { class: "", laps: least, corrected_ms: most },
+    RaceResult { class: "ILCA", laps: most, corrected_ms: most },
+    RaceResult { class: "ILCA", laps: 4, corrected_ms: most },
+    RaceResult { class: "ILCA", laps: 3, corrected_ms: least },
+    RaceResult { class: "ILCA", laps: 3, corrected_ms: -1 },
+    RaceResult { class: "ILCA", laps: 3, corrected_ms: 0 },
+    RaceResult { class: "ILCA", laps: least, corrected_ms: most },
+    RaceResult { class: "ILCA\u{0}", laps: most, corrected_ms: least },
+    RaceResult { class: "ILCA 7", laps: most, corrected_ms: least },
+  ]
+
+  for i in 1..ranking.size { expect encode(ranking[i - 1]) < encode(ranking[i]) }
+}
