@@ -86,8 +86,16 @@ test "a key that's cut short anywhere is refused" (row: Row) {
   for size in 0..key.size { expect decode<Row>(key[..size]) fails :truncated(_) }
 }
 
-test "a damaged key is refused, or is exactly the key of another tuple" (row: Row) {
-  key = encode(row)
+// Long enough to span several words. The next test's work grows with the square of this.
+type ShortText = Text where it.size <= 24
+type ShortBytes = List<u8> where it.size <= 24
+
+test "a damaged key is refused, or is exactly the key of another tuple" (
+  text: ShortText,
+  bytes: ShortBytes,
+  n: Int,
+) {
+  key = encode((Descending(text), bytes, n))
   for at in 0..key.size {
     for byte in [u8(0x00), 0x01, 0x02, 0x80, 0xfe, 0xff] {
       var damaged = copy key
