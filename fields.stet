@@ -3,6 +3,8 @@
 // No field's bytes are a prefix of those of another value of its type. So two keys first differ
 // inside the first field in which their tuples differ, and inverting that field reverses its order.
 
+import ./scheme
+
 pub type Order = ascending | descending
 
 // Why some bytes aren't a key. Each case has the offset at which the problem starts.
@@ -61,6 +63,8 @@ pub inline fn put_integer(edit out: List<u8>, bits: u64, width: Width, order: Or
 
 // Appends a string's bytes, escaped, and then the terminator.
 pub fn put_string(edit out: List<u8>, string: [u8], order: Order) {
+  tested claim out == old out + scheme.string_field(string, order)
+
   mask = order.mask()
   var rest = string
   loop {
