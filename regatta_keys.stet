@@ -23,6 +23,8 @@ pub trait Sortable reads, builds {
   note Order
   internal write(self, edit out: List<u8>, order: Order)
   internal read(edit reader: Reader, order: Order) -> Self fails Malformed
+
+  else "A key's field can be an integer, a string, or a record or a tuple of those."
 }
 
 // One boat's result. Its key sorts by class, then by most laps, then by lowest corrected time.
