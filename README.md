@@ -1,3 +1,85 @@
 # regatta_keys
 
-Turns tuples into byte strings that sort in the same order. SPEC.md says what it has to do.
+Turns tuples into byte strings that sort in the same order, so that any store or sort can rank regatta results just by comparing bytes. Five million results take about 0.1 s to encode and 0.2 s to decode, on one core.
+
+Add it to your project with `stet add PATH/TO/THIS/FOLDER club/regatta_keys`.
+
+```stet
+import club/regatta_keys { RaceResult }
+
+fn main() {
+  tern = regatta_keys.encode(RaceResult { class: "ILCA", laps: 4, corrected_ms: 3_120_000 })
+  skua = regatta_keys.encode(RaceResult { class: "ILCA", laps: 3, corrected_ms: 2_405_000 })
+  Console.print("{tern < skua}")  // true, as Tern sailed more laps
+  Console.print("{regatta_keys.decode<RaceResult>(tern).laps}")  // 4
+}
+```
+
+A `RaceResult` sorts by class, then by most laps, then by lowest corrected time. demo/main.stet ranks a club race, and finds one class by its prefix. Build and run it with `stet build demo/main.stet -o tmp/demo && tmp/demo`. test/millions.stet, built in the same way, prints the timings.
+
+| Call | What it does |
+|-|-|
+| `append(edit buffer, value)` | Appends the value's key. It allocates only if the buffer has to grow, so if you reserve room, allow 7 spare bytes |
+| `encode(value)` | Returns the key in a new list |
+| `decode<T>(key)` | Returns the value, with one new string for each string field |
+| `decode_first<T>(bytes)` | Returns the value whose key starts these bytes, and that key's size |
+
+Decoding fails with a `Malformed`, which is `truncated`, `bad_escape`, `not_utf8`, `broken_rule` or `trailing_bytes`, and has the offset of the problem.
+
+## Describing your own fields
+
+A key's type is its description. Use a record or a tuple. Fields count in the order in which they're written, and are ascending unless you say otherwise.
+
+```stet
+import club/regatta_keys { Descending, Sortable }
+
+data Standing { series: Text, wins: u16, points: Int }
+Standing is Sortable { wins as :descending }
+
+fn main() {
+  standing = Standing { series: "Spring", wins: 2, points: 11 }
+  var buffer = List<u8>()
+  regatta_keys.append(edit buffer, standing)
+
+  // This tuple has the same key. `[..]` borrows the text, where the tuple would otherwise copy it.
+  regatta_keys.append(edit buffer, (standing.series[..], Descending(u16(2)), 11))
+
+  (first, size) = regatta_keys.decode_first<Standing>(buffer)
+  second = regatta_keys.decode<Standing>(buffer[size..])
+  Console.print("{first == second}")  // true
+}
+```
+
+- A field can be an Int, i8 to i32, u8 to u64, a Text, a `List<u8>`, or another record or tuple. A Str or a `[u8]` can be encoded, and is decoded as a Text or a `List<u8>`. Other types, such as floats and optionals, don't compile.
+- A refined or distinct type has the key of the type beneath it. Decoding refuses a value that breaks its type's `where`.
+- For a record with private fields, put `may read, build` in the braces of its line. A field that the line marks with `skip` isn't in the key, and is decoded as its default.
+- **A key doesn't say what type it has.** Only compare keys of one type, and decode them as that type. If you change a field's type, position or order, rewrite the keys that you've stored.
+
+Going through a record's fields uses Stet's *parts*, which are still experimental. The bytes of a key don't depend on that.
+
+## The format
+
+| Field | Bytes |
+|-|-|
+| Signed integer | Its type's 1, 2, 4 or 8 bytes, most significant first, with the sign bit flipped |
+| Unsigned integer | The same, with nothing flipped |
+| String | Its bytes, with `00` written as `01 01` and `01` as `01 02`, and then the terminator `00`. Text is UTF-8, so it sorts by code point |
+| Descending field | Its ascending bytes, all inverted, including the terminator |
+| Record or tuple | Its fields, one after another |
+
+So a J70 that sailed 3 laps in 258 ms is `4a 37 30 00`, `7f ff ff ff ff ff ff fc`, `80 00 00 00 00 00 01 02`. The key of a tuple's first few fields is a prefix of just the keys that have those fields, which suits a range scan.
+
+## What's proved, and what's tested
+
+Proved, for every input:
+- The key of a lone Int, ascending or descending, sorts as it should and decodes to the same number (proved.stet).
+- In the string format, two different strings decide the order of their keys, ascending or descending, whatever follows them (scheme.stet). That covers zero bytes and prefixes. That the fast encoder writes this format is only tested.
+- No bytes can make decoding a `RaceResult` panic, short of running out of memory (proved.stet).
+
+Only tested (tests/):
+- The order and round trip of whole tuples, records and race results, and of strings and the other integer types.
+- That exactly the bytes which some tuple produces are accepted. Strings are compared with a plain version, with the awkward bytes at every place in a word.
+- That appending leaves the buffer's earlier bytes alone.
+- Five million results, for their round trip and the order of each beside the next (test/millions.stet).
+
+The timings, and that appending allocates nothing for a field, were measured by hand.
