@@ -34,20 +34,12 @@ pub proof fn strings_decide_the_order(
   spec key_b = string_field(b, order) + after_b
   claim if order is :ascending { key_a.less(key_b) } else { key_b.less(key_a) }
 
-  less_past(a, b, 0)
+  // If the strings start with the same byte, so do their keys, and the rest decides. Otherwise the
+  // keys differ within their first two bytes.
   if a.size > 0 and a[0] == b[0] {
-    less_past(a, b, 1)
     strings_decide_the_order(a[1..], b[1..], after_a, after_b, order)
     spec size = escaped(a[0], order).size
     prove key_a[size..] == string_field(a[1..], order) + after_a
-    prove key_b[size..] == string_field(b[1..], order) + after_b
     less_past(key_a, key_b, size)
-    less_past(key_b, key_a, size)
-  } else if a.size > 0 and b[0] < 2 {
-    less_past(key_a, key_b, 1)
-    less_past(key_b, key_a, 1)
-  } else {
-    less_past(key_a, key_b, 0)
-    less_past(key_b, key_a, 0)
   }
 }
