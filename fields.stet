@@ -3,6 +3,8 @@
 // No field's bytes are a prefix of those of another value of its type. So two keys first differ
 // inside the first field in which their tuples differ, and inverting that field reverses its order.
 
+import hint
+import masks
 import ./scheme
 
 pub type Order = ascending | descending
@@ -53,39 +55,81 @@ fn Order.mask(self) -> u64 {
 // Appends the low `width` bytes of `bits`, most significant first.
 pub inline fn put_integer(edit out: List<u8>, bits: u64, width: Width, order: Order) {
   stored = bits ^ order.mask()
+  var bytes = [u8(0); 8]
   match width {
-    1 => out.push(u8.wrap(stored))
-    2 => out.put_be16(u16.wrap(stored))
-    4 => out.put_be32(u32.wrap(stored))
-    else => out.put_be64(stored)
+    1 => bytes[0] = u8.wrap(stored)
+    2 => bytes.store_be16(0, u16.wrap(stored))
+    4 => bytes.store_be32(0, u32.wrap(stored))
+    else => bytes.store_be64(0, stored)
   }
+
+  out.extend(bytes[..width])  // This is one store, where `put_be64` makes two.
 }
 
+// Strings are handled a block at a time. Most fit in one, and with AVX-512 part of a block is
+// loaded or stored by a single instruction, so no branch depends on how long such a string is.
+const block_size = 64
+type Block = [u8; block_size]
+
+// Returns the bytes, followed by zeros.
+inline fn padded(bytes: [u8]) -> Block {
+  require bytes.size <= block_size
+
+  var block = [u8(0); block_size]
+  block[..bytes.size].copy_from(bytes)
+  block
+}
+
+// Inverts a block if it's descending.
+inline fn oriented(block: Block, order: Order) -> Block {
+  mask = u8.wrap(order.mask())
+  var out = [u8(0); block_size]
+  for k in 0..block_size { out[k] = block[k] ^ mask }
+  out
+}
+
+// Returns a bit for each of a block's bytes, which is set for a terminator or an escape.
+inline fn special_bits(block: Block) -> u64 { masks.bitmask_x64(k => block[k] <= escape) }
+
 // Appends a string's bytes, escaped, and then the terminator.
-pub fn put_string(edit out: List<u8>, string: [u8], order: Order) {
+pub inline fn put_string(edit out: List<u8>, string: [u8], order: Order) {
   tested claim out == old out + scheme.string_field(string, order)
 
-  mask = order.mask()
-  var rest = string
-  loop {
-    // Storing a whole word and dropping its end is faster than copying a varying number of bytes.
-    word = rest.load_le64_padded()
-    count = plain_count(word)
-    start = out.size
-    out.put_le64(word ^ mask)
-    if count >= rest.size and count < 8 {
-      out.truncate(start + count + 1)  // The word's first byte of padding is the terminator.
+  if string.size < block_size {
+    block = padded(string)
+    if special_bits(block).trailing_zeros() == string.size {
+      // The first byte of padding is the terminator.
+      out.extend(oriented(block, order)[..string.size + 1])
       return
     }
-
-    rest = rest[count..]
-    if count < 8 {
-      out.truncate(start + count)
-      out.push(escape ^ u8.wrap(mask))
-      out.push((rest[0] + 1) ^ u8.wrap(mask))
-      rest = rest[1..]
-    }
   }
+
+  hint.cold_path()
+  put_any_string(edit out, string, order)
+}
+
+simd fn put_any_string(edit out: List<u8>, string: [u8], order: Order) {
+  hint.no_inline()
+  mask = u8.wrap(order.mask())
+  var rest = string
+  while rest.size > 0 {
+    size = min(rest.size, block_size)
+    block = padded(rest[..size])
+    stored = oriented(block, order)
+    var specials = special_bits(block), from = 0
+    loop {
+      at = min(specials.trailing_zeros(), size)
+      if from < at { out.extend(stored[from..at]) }
+      if at == size { break }
+      out.extend([escape ^ mask, (block[at] + 1) ^ mask])
+      from = at + 1
+      specials = masks.clear_first_set_bit(specials)
+    }
+
+    rest = rest[size..]
+  }
+
+  out.push(terminator ^ mask)
 }
 
 // Returns how many of a word's bytes, from the lowest, come before any terminator or escape.

@@ -40,7 +40,7 @@ pub Descending<T: Sortable> is Sortable { value as :descending }
 pub fn Descending.new(take value: T) -> Descending<T> { Descending { value } }
 
 // Appends the key of a value to `out`. It allocates only if `out` has to grow.
-pub fn append<T: Sortable>(edit out: List<u8>, value: T) { value.write(edit out, :ascending) }
+pub simd fn append<T: Sortable>(edit out: List<u8>, value: T) { value.write(edit out, :ascending) }
 
 // Returns the key of a value in a list of its own. For many keys, `append` is faster.
 pub fn encode<T: Sortable>(value: T) -> List<u8> {
@@ -65,7 +65,7 @@ pub fn decode_first<T: Sortable + Owned>(bytes: [u8]) -> (T, Size) fails Malform
 
 // The key of a tuple or a record is its fields' keys, one after another.
 every record of Sortable is Sortable {
-  fn write(self, edit out: List<u8>, order: Order) {
+  inline fn write(self, edit out: List<u8>, order: Order) {
     for part in Self {
       self[part].write(edit out, order.nested(part.note else :ascending))
     }
@@ -83,7 +83,7 @@ every record of Sortable is Sortable {
 
 // A refined or distinct type has the key of the type beneath it.
 every wrapper of Sortable is Sortable {
-  fn write(self, edit out: List<u8>, order: Order) {
+  inline fn write(self, edit out: List<u8>, order: Order) {
     for part in Self { self[part].write(edit out, order) }
   }
 
@@ -96,12 +96,15 @@ every wrapper of Sortable is Sortable {
 }
 
 Text is Sortable {
-  fn write(self, edit out: List<u8>, order: Order) { fields.put_string(edit out, self, order) }
+  inline fn write(self, edit out: List<u8>, order: Order) {
+    fields.put_string(edit out, self, order)
+  }
+
   fn read(edit reader: Reader, order: Order) -> Text { reader.text(order) }
 }
 
 List<T: Byte> is Sortable {
-  fn write(self, edit out: List<u8>, order: Order) {
+  inline fn write(self, edit out: List<u8>, order: Order) {
     fields.put_string(edit out, T.as_bytes(self), order)
   }
 
@@ -112,12 +115,15 @@ List<T: Byte> is Sortable {
 // can't be read back as a borrow, since a key doesn't hold the string's own bytes.
 
 Str is Sortable {
-  fn write(self, edit out: List<u8>, order: Order) { fields.put_string(edit out, self, order) }
+  inline fn write(self, edit out: List<u8>, order: Order) {
+    fields.put_string(edit out, self, order)
+  }
+
   fn read(edit _reader: Reader, _order: Order) -> Str { borrow_was_decoded() }
 }
 
 Slice<T: Byte> is Sortable {
-  fn write(self, edit out: List<u8>, order: Order) {
+  inline fn write(self, edit out: List<u8>, order: Order) {
     fields.put_string(edit out, T.as_bytes(self), order)
   }
 
@@ -140,7 +146,7 @@ u8 is Byte {
 // A signed integer has its sign bit flipped, which puts the negative numbers first.
 
 Int is Sortable {
-  fn write(self, edit out: List<u8>, order: Order) {
+  inline fn write(self, edit out: List<u8>, order: Order) {
     fields.put_integer(edit out, u64.wrap(self) ^ (1 << 63), 8, order)
   }
 
@@ -150,7 +156,7 @@ Int is Sortable {
 }
 
 i32 is Sortable {
-  fn write(self, edit out: List<u8>, order: Order) {
+  inline fn write(self, edit out: List<u8>, order: Order) {
     fields.put_integer(edit out, u64.wrap(self) ^ (1 << 31), 4, order)
   }
 
@@ -160,7 +166,7 @@ i32 is Sortable {
 }
 
 i16 is Sortable {
-  fn write(self, edit out: List<u8>, order: Order) {
+  inline fn write(self, edit out: List<u8>, order: Order) {
     fields.put_integer(edit out, u64.wrap(self) ^ (1 << 15), 2, order)
   }
 
@@ -170,7 +176,7 @@ i16 is Sortable {
 }
 
 i8 is Sortable {
-  fn write(self, edit out: List<u8>, order: Order) {
+  inline fn write(self, edit out: List<u8>, order: Order) {
     fields.put_integer(edit out, u64.wrap(self) ^ (1 << 7), 1, order)
   }
 
@@ -180,21 +186,33 @@ i8 is Sortable {
 // An unsigned integer has no sign bit to flip.
 
 u64 is Sortable {
-  fn write(self, edit out: List<u8>, order: Order) { fields.put_integer(edit out, self, 8, order) }
+  inline fn write(self, edit out: List<u8>, order: Order) {
+    fields.put_integer(edit out, self, 8, order)
+  }
+
   fn read(edit reader: Reader, order: Order) -> u64 { reader.integer(8, order) }
 }
 
 u32 is Sortable {
-  fn write(self, edit out: List<u8>, order: Order) { fields.put_integer(edit out, self, 4, order) }
+  inline fn write(self, edit out: List<u8>, order: Order) {
+    fields.put_integer(edit out, self, 4, order)
+  }
+
   fn read(edit reader: Reader, order: Order) -> u32 { u32.wrap(reader.integer(4, order)) }
 }
 
 u16 is Sortable {
-  fn write(self, edit out: List<u8>, order: Order) { fields.put_integer(edit out, self, 2, order) }
+  inline fn write(self, edit out: List<u8>, order: Order) {
+    fields.put_integer(edit out, self, 2, order)
+  }
+
   fn read(edit reader: Reader, order: Order) -> u16 { u16.wrap(reader.integer(2, order)) }
 }
 
 u8 is Sortable {
-  fn write(self, edit out: List<u8>, order: Order) { fields.put_integer(edit out, self, 1, order) }
+  inline fn write(self, edit out: List<u8>, order: Order) {
+    fields.put_integer(edit out, self, 1, order)
+  }
+
   fn read(edit reader: Reader, order: Order) -> u8 { u8.wrap(reader.integer(1, order)) }
 }

@@ -63,21 +63,28 @@ test "the next field never changes the order of two strings" {
 
 test "keys match the plain version" (string: List<u8>) { expect_plain_key(string) }
 
-// The code takes eight bytes at a time, so these try every place in a word.
+// The code takes up to 64 bytes at a time, so these try every place in a block, and just past it.
 test "keys match the plain version, wherever the awkward bytes fall" {
-  before = List.filled(each(0..=17), u8('a'))
+  before = List.filled(each(0..=66), u8('a'))
   after = List.filled(each(0, 1, 8), u8('z'))
   for middle in awkward_strings(2) { expect_plain_key(before + middle + after) }
 }
 
 test "just the keys of strings are accepted, wherever the awkward bytes fall" {
-  before = List.filled(each(0..=17), u8('a'))
+  before = List.filled(each(0..=66), u8('a'))
   for end in awkward_strings(3) { expect_plain_verdict(before + end) }
 }
 
 test "just the keys of strings are accepted" (bytes: List<u8>) {
   expect_plain_verdict(bytes)
   expect_plain_verdict(bytes + [0])
+}
+
+test "keys match the plain version at every length, with few escapes or many" {
+  size = each(0..=130)
+  for gap in [1, 2, 63, 1000] {
+    expect_plain_key(List.filled_by(size, i => u8(if i % gap == gap - 1 { i % 2 } else { i + 2 })))
+  }
 }
 
 test "a long string of every byte survives" {
