@@ -21,6 +21,9 @@ pub type Malformed = fields.Malformed
 // about order holds for every such type.
 pub trait Sortable reads, builds {
   note Order
+
+  // The size of the value's key, leaving out the byte that each escape adds.
+  internal unescaped_key_size(self) -> Int
   internal write(self, edit out: List<u8>, order: Order)
   internal read(edit reader: Reader, order: Order) -> Self fails Malformed
 
@@ -43,9 +46,10 @@ pub fn Descending.new(take value: T) -> Descending<T> { Descending { value } }
 pub simd fn append<T: Sortable>(edit out: List<u8>, value: T) { value.write(edit out, :ascending) }
 
 // Returns the key of a value in a list of its own. For many keys, `append` is faster.
-pub fn encode<T: Sortable>(value: T) -> List<u8> {
+pub simd fn encode<T: Sortable>(value: T) -> List<u8> {
   var key = List<u8>()
-  append(edit key, value)
+  key.reserve(value.unescaped_key_size())
+  value.write(edit key, :ascending)
   key
 }
 
@@ -65,6 +69,12 @@ pub fn decode_first<T: Sortable + Owned>(bytes: [u8]) -> (T, Size) fails Malform
 
 // The key of a tuple or a record is its fields' keys, one after another.
 every record of Sortable is Sortable {
+  inline fn unescaped_key_size(self) -> Int {
+    var size = 0
+    for part in Self { size += self[part].unescaped_key_size() }
+    size
+  }
+
   inline fn write(self, edit out: List<u8>, order: Order) {
     for part in Self {
       self[part].write(edit out, order.nested(part.note else :ascending))
@@ -83,6 +93,12 @@ every record of Sortable is Sortable {
 
 // A refined or distinct type has the key of the type beneath it.
 every wrapper of Sortable is Sortable {
+  inline fn unescaped_key_size(self) -> Int {
+    var size = 0
+    for part in Self { size += self[part].unescaped_key_size() }
+    size
+  }
+
   inline fn write(self, edit out: List<u8>, order: Order) {
     for part in Self { self[part].write(edit out, order) }
   }
@@ -96,6 +112,8 @@ every wrapper of Sortable is Sortable {
 }
 
 Text is Sortable {
+  inline fn unescaped_key_size(self) -> Int { @size + 1 }
+
   inline fn write(self, edit out: List<u8>, order: Order) {
     fields.put_string(edit out, self, order)
   }
@@ -104,6 +122,8 @@ Text is Sortable {
 }
 
 List<T: Byte> is Sortable {
+  inline fn unescaped_key_size(self) -> Int { @size + 1 }
+
   inline fn write(self, edit out: List<u8>, order: Order) {
     fields.put_string(edit out, T.as_bytes(self), order)
   }
@@ -115,6 +135,8 @@ List<T: Byte> is Sortable {
 // can't be read back as a borrow, since a key doesn't hold the string's own bytes.
 
 Str is Sortable {
+  inline fn unescaped_key_size(self) -> Int { @size + 1 }
+
   inline fn write(self, edit out: List<u8>, order: Order) {
     fields.put_string(edit out, self, order)
   }
@@ -123,6 +145,8 @@ Str is Sortable {
 }
 
 Slice<T: Byte> is Sortable {
+  inline fn unescaped_key_size(self) -> Int { @size + 1 }
+
   inline fn write(self, edit out: List<u8>, order: Order) {
     fields.put_string(edit out, T.as_bytes(self), order)
   }
@@ -146,6 +170,8 @@ u8 is Byte {
 // A signed integer has its sign bit flipped, which puts the negative numbers first.
 
 Int is Sortable {
+  inline fn unescaped_key_size(self) -> Int { 8 }
+
   inline fn write(self, edit out: List<u8>, order: Order) {
     fields.put_integer(edit out, u64.wrap(self) ^ (1 << 63), 8, order)
   }
@@ -156,6 +182,8 @@ Int is Sortable {
 }
 
 i32 is Sortable {
+  inline fn unescaped_key_size(self) -> Int { 4 }
+
   inline fn write(self, edit out: List<u8>, order: Order) {
     fields.put_integer(edit out, u64.wrap(self) ^ (1 << 31), 4, order)
   }
@@ -166,6 +194,8 @@ i32 is Sortable {
 }
 
 i16 is Sortable {
+  inline fn unescaped_key_size(self) -> Int { 2 }
+
   inline fn write(self, edit out: List<u8>, order: Order) {
     fields.put_integer(edit out, u64.wrap(self) ^ (1 << 15), 2, order)
   }
@@ -176,6 +206,8 @@ i16 is Sortable {
 }
 
 i8 is Sortable {
+  inline fn unescaped_key_size(self) -> Int { 1 }
+
   inline fn write(self, edit out: List<u8>, order: Order) {
     fields.put_integer(edit out, u64.wrap(self) ^ (1 << 7), 1, order)
   }
@@ -186,6 +218,8 @@ i8 is Sortable {
 // An unsigned integer has no sign bit to flip.
 
 u64 is Sortable {
+  inline fn unescaped_key_size(self) -> Int { 8 }
+
   inline fn write(self, edit out: List<u8>, order: Order) {
     fields.put_integer(edit out, self, 8, order)
   }
@@ -194,6 +228,8 @@ u64 is Sortable {
 }
 
 u32 is Sortable {
+  inline fn unescaped_key_size(self) -> Int { 4 }
+
   inline fn write(self, edit out: List<u8>, order: Order) {
     fields.put_integer(edit out, self, 4, order)
   }
@@ -202,6 +238,8 @@ u32 is Sortable {
 }
 
 u16 is Sortable {
+  inline fn unescaped_key_size(self) -> Int { 2 }
+
   inline fn write(self, edit out: List<u8>, order: Order) {
     fields.put_integer(edit out, self, 2, order)
   }
@@ -210,6 +248,8 @@ u16 is Sortable {
 }
 
 u8 is Sortable {
+  inline fn unescaped_key_size(self) -> Int { 1 }
+
   inline fn write(self, edit out: List<u8>, order: Order) {
     fields.put_integer(edit out, self, 1, order)
   }

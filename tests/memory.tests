@@ -1,0 +1,16 @@
+import regatta_keys { Descending, append, encode }
+import sim
+
+test "a key with no escapes takes one allocation, of its size rounded up to 16" {
+  name = "a".repeat(each(0..=70))
+  value = (Descending(name), i8(1), i16(2), i32(3), 4, u8(5), u16(6), u32(7), u64(8), name.bytes)
+  size = encode(value).size
+  expect sim.bytes_allocated(() => { _ = encode(value) }) == size.round_up(16)
+}
+
+test "appending allocates nothing if the key just fits" {
+  value = (Descending(3), "a".repeat(each(0..=70)) + each("", "\u{0}"))
+  var buffer = List<u8>()
+  buffer.reserve_exact(encode(value).size)
+  expect sim.bytes_allocated(() => append(edit buffer, value)) == 0
+}
