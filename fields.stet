@@ -132,14 +132,6 @@ simd fn put_any_string(edit out: List<u8>, string: [u8], order: Order) {
   out.push(terminator ^ mask)
 }
 
-// Returns how many of a word's bytes, from the lowest, come before any terminator or escape.
-fn plain_count(word: u64) -> Int {
-  // Subtracting 2 turns on a byte's top bit only if it's 0 or 1. Its borrow may mark higher bytes
-  // too, but never lower ones.
-  marks = (word -% 0x0202_0202_0202_0202) & ~word & 0x8080_8080_8080_8080
-  marks.trailing_zeros() / 8
-}
-
 pub type Reader { input: [u8], pub readonly at: Size } where at <= input.size
 
 pub fn Reader.new(input: [u8]) -> Reader { Reader { input, at: 0 } }
@@ -158,34 +150,99 @@ pub inline fn Reader.integer(edit self, width: Width, order: Order) -> u64 fails
   stored ^ order.mask()
 }
 
+// Returns the input's block at an offset, as it would be in an ascending field. Its bytes past the
+// input's end mean nothing.
+inline fn Reader.block(self, at: Size, order: Order) -> Block {
+  require at <= @input.size
+
+  // A whole block loads sooner than part of one. The margin is there to make this branch easy to
+  // predict, since separate keys often have sizes on both sides of a block's.
+  rest = @input[at..]
+  var block = [u8(0); block_size]
+  if rest.size >= 4 * block_size {
+    block.copy_from(rest[..block_size])
+  } else {
+    block = padded(rest[..min(rest.size, block_size)])
+  }
+
+  oriented(block, order)
+}
+
+// A string below this size is read into an allocation of this size. Storing all of that, and always
+// asking the allocator for the same, is faster than fitting it to the string.
+const short_size = 32
+
+// Returns the size of the string that starts `block`, if it's short and has no byte that's unusual.
+// The terminator has to count as unusual.
+inline fn Reader.short_string_size(self, block: Block, is_unusual: fn(u8) -> Bool) -> Size? {
+  size = masks.bitmask_x64(k => is_unusual(block[k])).trailing_zeros()
+  end = masks.bitmask_x64(k => block[k] == terminator).trailing_zeros()
+  if size == end and size < short_size and size < @input.size - @at { size } else { none }
+}
+
 // Reads a string field, and returns its bytes with the escapes undone.
-pub fn Reader.string(edit self, order: Order) -> List<u8> fails Malformed {
-  mask = order.mask()
-  var string = List<u8>(), at = @at
+pub inline fn Reader.string(edit self, order: Order) -> List<u8> fails Malformed {
+  block = @block(@at, order)
+  size = @short_string_size(block, byte => byte <= escape) else {
+    hint.cold_path()
+    return @any_string(order)
+  }
+
+  @at += size + 1
+  var string = block[..short_size].list()
+  string.truncate(size)
+  string
+}
+
+simd fn Reader.any_string(edit self, order: Order) -> List<u8> fails Malformed {
+  hint.no_inline()
+  var string = List<u8>(), start = @at
   loop {
-    word = @input[at..].load_le64_padded() ^ mask
-    count = plain_count(word)
-    if count >= @input.size - at { fail :truncated(@at) }
+    block = @block(start, order)
+    specials = special_bits(block)
+    var from = 0
+    while from < block_size {
+      at = min(from + (specials >> from).trailing_zeros(), block_size)
+      if at >= @input.size - start { fail :truncated(@at) }
+      if from < at { string.extend(block[from..at]) }
+      from = at
+      if at == block_size { break }
+      if block[at] == terminator {
+        @at = start + at + 1
+        return string
+      }
 
-    size = string.size
-    string.put_le64(word)
-    string.truncate(size + count)
-    at += count
-    if count == 8 { continue }
-
-    if @input[at] ^ u8.wrap(mask) == terminator {
-      @at = at + 1
-      return string
+      // The escape's second byte may be in the next block.
+      code = (@input.get(start + at + 1) else fail :truncated(@at)) ^ u8.wrap(order.mask())
+      if code != 1 and code != 2 { fail :bad_escape(start + at) }
+      string.push(code - 1)
+      from += 2
     }
 
-    code = (@input.get(at + 1) else fail :truncated(@at)) ^ u8.wrap(mask)
-    if code != 1 and code != 2 { fail :bad_escape(at) }
-    string.push(code - 1)
-    at += 2
+    start += from
   }
 }
 
-pub fn Reader.text(edit self, order: Order) -> Text fails Malformed {
+// Reads a text field. A short one that's all ASCII needs no other check that it's UTF-8.
+pub inline fn Reader.text(edit self, order: Order) -> Text fails Malformed {
+  block = @block(@at, order)
+
+  // As a signed number, a byte that isn't ASCII is below the escape too.
+  size = @short_string_size(block, byte => i8.wrap(byte) <= i8(escape)) else {
+    hint.cold_path()
+    return @any_text(order)
+  }
+
+  @at += size + 1
+  var ascii = [Ascii(0); short_size]
+  for k in 0..short_size { ascii[k] = block[k] & 0x7f }  // This only changes bytes past the text.
+  var text = ascii.list()
+  text.truncate(size)
+  Text.of(text)
+}
+
+simd fn Reader.any_text(edit self, order: Order) -> Text fails Malformed {
+  hint.no_inline()
   start = @at
   @string(order).into_text() else fail :not_utf8(start)
 }

@@ -54,14 +54,15 @@ pub simd fn encode<T: Sortable>(value: T) -> List<u8> {
 }
 
 // Returns the value whose key this is, or fails if no T has this key.
-pub fn decode<T: Sortable + Owned>(key: [u8]) -> T fails Malformed {
-  (value, size) = decode_first<T>(key)
-  if size < key.size { fail :trailing_bytes(size) }
+pub simd fn decode<T: Sortable + Owned>(key: [u8]) -> T fails Malformed {
+  var reader = Reader(key)
+  value = T.read(edit reader, :ascending)
+  if reader.at < key.size { fail :trailing_bytes(reader.at) }
   value
 }
 
 // Decodes the key at the start of some bytes, and returns its value and how many bytes it took.
-pub fn decode_first<T: Sortable + Owned>(bytes: [u8]) -> (T, Size) fails Malformed {
+pub simd fn decode_first<T: Sortable + Owned>(bytes: [u8]) -> (T, Size) fails Malformed {
   var reader = Reader(bytes)
   value = T.read(edit reader, :ascending)
   (value, reader.at)
@@ -81,7 +82,7 @@ every record of Sortable is Sortable {
     }
   }
 
-  fn read(edit reader: Reader, order: Order) -> Self {
+  inline fn read(edit reader: Reader, order: Order) -> Self {
     start = reader.at
     Self {
       for part<F> => F.read(edit reader, order.nested(part.note else :ascending))
@@ -103,7 +104,7 @@ every wrapper of Sortable is Sortable {
     for part in Self { self[part].write(edit out, order) }
   }
 
-  fn read(edit reader: Reader, order: Order) -> Self {
+  inline fn read(edit reader: Reader, order: Order) -> Self {
     start = reader.at
     Self { for _<F> => F.read(edit reader, order) } catch Unmet(_) {
       fail Malformed.broken_rule(start)
@@ -118,7 +119,7 @@ Text is Sortable {
     fields.put_string(edit out, self, order)
   }
 
-  fn read(edit reader: Reader, order: Order) -> Text { reader.text(order) }
+  inline fn read(edit reader: Reader, order: Order) -> Text { reader.text(order) }
 }
 
 List<T: Byte> is Sortable {
@@ -128,7 +129,9 @@ List<T: Byte> is Sortable {
     fields.put_string(edit out, T.as_bytes(self), order)
   }
 
-  fn read(edit reader: Reader, order: Order) -> List<T> { T.from_bytes(reader.string(order)) }
+  inline fn read(edit reader: Reader, order: Order) -> List<T> {
+    T.from_bytes(reader.string(order))
+  }
 }
 
 // A borrowed string has the same key as an owned one, so a tuple needn't copy what it names. It
@@ -176,7 +179,7 @@ Int is Sortable {
     fields.put_integer(edit out, u64.wrap(self) ^ (1 << 63), 8, order)
   }
 
-  fn read(edit reader: Reader, order: Order) -> Int {
+  inline fn read(edit reader: Reader, order: Order) -> Int {
     Int.wrap(reader.integer(8, order) ^ (1 << 63))
   }
 }
@@ -188,7 +191,7 @@ i32 is Sortable {
     fields.put_integer(edit out, u64.wrap(self) ^ (1 << 31), 4, order)
   }
 
-  fn read(edit reader: Reader, order: Order) -> i32 {
+  inline fn read(edit reader: Reader, order: Order) -> i32 {
     i32.wrap(reader.integer(4, order) ^ (1 << 31))
   }
 }
@@ -200,7 +203,7 @@ i16 is Sortable {
     fields.put_integer(edit out, u64.wrap(self) ^ (1 << 15), 2, order)
   }
 
-  fn read(edit reader: Reader, order: Order) -> i16 {
+  inline fn read(edit reader: Reader, order: Order) -> i16 {
     i16.wrap(reader.integer(2, order) ^ (1 << 15))
   }
 }
@@ -212,7 +215,9 @@ i8 is Sortable {
     fields.put_integer(edit out, u64.wrap(self) ^ (1 << 7), 1, order)
   }
 
-  fn read(edit reader: Reader, order: Order) -> i8 { i8.wrap(reader.integer(1, order) ^ (1 << 7)) }
+  inline fn read(edit reader: Reader, order: Order) -> i8 {
+    i8.wrap(reader.integer(1, order) ^ (1 << 7))
+  }
 }
 
 // An unsigned integer has no sign bit to flip.
@@ -224,7 +229,7 @@ u64 is Sortable {
     fields.put_integer(edit out, self, 8, order)
   }
 
-  fn read(edit reader: Reader, order: Order) -> u64 { reader.integer(8, order) }
+  inline fn read(edit reader: Reader, order: Order) -> u64 { reader.integer(8, order) }
 }
 
 u32 is Sortable {
@@ -234,7 +239,7 @@ u32 is Sortable {
     fields.put_integer(edit out, self, 4, order)
   }
 
-  fn read(edit reader: Reader, order: Order) -> u32 { u32.wrap(reader.integer(4, order)) }
+  inline fn read(edit reader: Reader, order: Order) -> u32 { u32.wrap(reader.integer(4, order)) }
 }
 
 u16 is Sortable {
@@ -244,7 +249,7 @@ u16 is Sortable {
     fields.put_integer(edit out, self, 2, order)
   }
 
-  fn read(edit reader: Reader, order: Order) -> u16 { u16.wrap(reader.integer(2, order)) }
+  inline fn read(edit reader: Reader, order: Order) -> u16 { u16.wrap(reader.integer(2, order)) }
 }
 
 u8 is Sortable {
@@ -254,5 +259,5 @@ u8 is Sortable {
     fields.put_integer(edit out, self, 1, order)
   }
 
-  fn read(edit reader: Reader, order: Order) -> u8 { u8.wrap(reader.integer(1, order)) }
+  inline fn read(edit reader: Reader, order: Order) -> u8 { u8.wrap(reader.integer(1, order)) }
 }
