@@ -110,26 +110,39 @@ pub inline fn put_string(edit out: List<u8>, string: [u8], order: Order) {
 
 simd fn put_any_string(edit out: List<u8>, string: [u8], order: Order) {
   hint.no_inline()
-  mask = u8.wrap(order.mask())
   var rest = string
   while rest.size > 0 {
     size = min(rest.size, block_size)
     block = padded(rest[..size])
-    stored = oriented(block, order)
-    var specials = special_bits(block), from = 0
-    loop {
-      at = min(specials.trailing_zeros(), size)
-      if from < at { out.extend(stored[from..at]) }
-      if at == size { break }
-      out.extend([escape ^ mask, (block[at] + 1) ^ mask])
-      from = at + 1
-      specials = masks.clear_first_set_bit(specials)
+    if special_bits(block).trailing_zeros() == size {
+      out.extend(oriented(block, order)[..size])
+    } else {
+      put_escaped(edit out, rest[..size], order)
     }
 
     rest = rest[size..]
   }
 
-  out.push(terminator ^ mask)
+  out.push(terminator ^ u8.wrap(order.mask()))
+}
+
+// Escapes come at places that can't be predicted, so this doesn't branch on them. It stores an
+// escape before every byte, and overwrites those that aren't needed.
+inline fn put_escaped(edit out: List<u8>, bytes: [u8], order: Order) {
+  require bytes.size <= block_size
+
+  mask = u8.wrap(order.mask())
+  var escaped = [u8(0); 2 * block_size], size = 0
+  for i, byte in bytes {
+    invariant 0 <= size <= 2 * i
+
+    extra = Int(byte <= escape)
+    escaped[size] = escape ^ mask
+    escaped[size + extra] = u8(byte + extra) ^ mask
+    size += 1 + extra
+  }
+
+  out.extend(escaped[..size])
 }
 
 pub type Reader { input: [u8], pub readonly at: Size } where at <= input.size
@@ -196,30 +209,35 @@ pub inline fn Reader.string(edit self, order: Order) -> List<u8> fails Malformed
 
 simd fn Reader.any_string(edit self, order: Order) -> List<u8> fails Malformed {
   hint.no_inline()
-  var string = List<u8>(), start = @at
+  var string = List<u8>(), at = @at, is_after_escape = false
   loop {
-    block = @block(start, order)
-    specials = special_bits(block)
-    var from = 0
-    while from < block_size {
-      at = min(from + (specials >> from).trailing_zeros(), block_size)
-      if at >= @input.size - start { fail :truncated(@at) }
-      if from < at { string.extend(block[from..at]) }
-      from = at
-      if at == block_size { break }
-      if block[at] == terminator {
-        @at = start + at + 1
-        return string
+    block = @block(at, order)
+    size = min(masks.bitmask_x64(k => block[k] == terminator).trailing_zeros(), @input.size - at)
+    if special_bits(block).trailing_zeros() >= size and not is_after_escape {
+      string.extend(block[..size])
+    } else {
+      // As in `put_escaped`, this stores every byte, and overwrites those that are escapes.
+      var unescaped = [u8(0); block_size], count = 0
+      for k in 0..size {
+        invariant 0 <= count <= k
+
+        byte = block[k]
+        if is_after_escape & (byte > 2) { fail :bad_escape(at + k - 1) }
+        unescaped[count] = u8(byte - Int(is_after_escape))
+        is_after_escape = (byte == escape) & (not is_after_escape)
+        count += Int(not is_after_escape)
       }
 
-      // The escape's second byte may be in the next block.
-      code = (@input.get(start + at + 1) else fail :truncated(@at)) ^ u8.wrap(order.mask())
-      if code != 1 and code != 2 { fail :bad_escape(start + at) }
-      string.push(code - 1)
-      from += 2
+      string.extend(unescaped[..count])
     }
 
-    start += from
+    at += size
+    if at == @input.size { fail :truncated(@at) }
+    if size < block_size {
+      if is_after_escape { fail :bad_escape(at - 1) }
+      @at = at + 1
+      return string
+    }
   }
 }
 
