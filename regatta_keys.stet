@@ -22,6 +22,8 @@ pub type Malformed = fields.Malformed
 pub trait Sortable reads, builds {
   note Order
 
+  internal key_has_string() -> Bool { false }
+
   // The size of the value's key, leaving out the byte that each escape adds.
   internal unescaped_key_size(self) -> Int
   internal write(self, edit out: List<u8>, order: Order)
@@ -43,33 +45,55 @@ pub Descending<T: Sortable> is Sortable { value as :descending }
 pub fn Descending.new(take value: T) -> Descending<T> { Descending { value } }
 
 // Appends the key of a value to `out`. It allocates only if `out` has to grow.
-pub simd fn append<T: Sortable>(edit out: List<u8>, value: T) { value.write(edit out, :ascending) }
+pub fn append<T: Sortable>(edit out: List<u8>, value: T) {
+  vectorized_if(T.key_has_string(), () => value.write(edit out, :ascending))
+}
 
 // Returns the key of a value in a list of its own. For many keys, `append` is faster.
-pub simd fn encode<T: Sortable>(value: T) -> List<u8> {
-  var key = List<u8>()
-  key.reserve(value.unescaped_key_size())
-  value.write(edit key, :ascending)
-  key
+pub fn encode<T: Sortable>(value: T) -> List<u8> {
+  vectorized_if(T.key_has_string(), () => {
+    var key = List<u8>()
+    key.reserve(value.unescaped_key_size())
+    value.write(edit key, :ascending)
+    key
+  })
 }
 
 // Returns the value whose key this is, or fails if no T has this key.
-pub simd fn decode<T: Sortable + Owned>(key: [u8]) -> T fails Malformed {
-  var reader = Reader(key)
-  value = T.read(edit reader, :ascending)
-  if reader.at < key.size { fail :trailing_bytes(reader.at) }
-  value
+pub fn decode<T: Sortable + Owned>(key: [u8]) -> T fails Malformed {
+  vectorized_if(T.key_has_string(), () => {
+    var reader = Reader(key)
+    value = T.read(edit reader, :ascending)
+    if reader.at < key.size { fail Malformed.trailing_bytes(reader.at) }
+    value
+  })
 }
 
 // Decodes the key at the start of some bytes, and returns its value and how many bytes it took.
-pub simd fn decode_first<T: Sortable + Owned>(bytes: [u8]) -> (T, Size) fails Malformed {
-  var reader = Reader(bytes)
-  value = T.read(edit reader, :ascending)
-  (value, reader.at)
+pub fn decode_first<T: Sortable + Owned>(bytes: [u8]) -> (T, Size) fails Malformed {
+  vectorized_if(T.key_has_string(), () => {
+    var reader = Reader(bytes)
+    value = T.read(edit reader, :ascending)
+    (value, reader.at)
+  })
 }
+
+// Strings need vector instructions, so a key that has one is handled in a single `simd` function.
+// A call to that is never inlined, which would double the time that a few integers take.
+inline fn vectorized_if<R, E>(is_wanted: Bool, work: fn() -> R fails E) -> R fails E {
+  if is_wanted { vectorized(work) } else { work() }
+}
+
+simd fn vectorized<R, E>(work: fn() -> R fails E) -> R fails E { work() }
 
 // The key of a tuple or a record is its fields' keys, one after another.
 every record of Sortable is Sortable {
+  inline fn key_has_string() -> Bool {
+    var found = false
+    for _<F> in Self { found = found or F.key_has_string() }
+    found
+  }
+
   inline fn unescaped_key_size(self) -> Int {
     var size = 0
     for part in Self { size += self[part].unescaped_key_size() }
@@ -94,6 +118,12 @@ every record of Sortable is Sortable {
 
 // A refined or distinct type has the key of the type beneath it.
 every wrapper of Sortable is Sortable {
+  inline fn key_has_string() -> Bool {
+    var found = false
+    for _<F> in Self { found = found or F.key_has_string() }
+    found
+  }
+
   inline fn unescaped_key_size(self) -> Int {
     var size = 0
     for part in Self { size += self[part].unescaped_key_size() }
@@ -113,6 +143,7 @@ every wrapper of Sortable is Sortable {
 }
 
 Text is Sortable {
+  inline fn key_has_string() -> Bool { true }
   inline fn unescaped_key_size(self) -> Int { @size + 1 }
 
   inline fn write(self, edit out: List<u8>, order: Order) {
@@ -123,6 +154,7 @@ Text is Sortable {
 }
 
 List<T: Byte> is Sortable {
+  inline fn key_has_string() -> Bool { true }
   inline fn unescaped_key_size(self) -> Int { @size + 1 }
 
   inline fn write(self, edit out: List<u8>, order: Order) {
@@ -138,6 +170,7 @@ List<T: Byte> is Sortable {
 // can't be read back as a borrow, since a key doesn't hold the string's own bytes.
 
 Str is Sortable {
+  inline fn key_has_string() -> Bool { true }
   inline fn unescaped_key_size(self) -> Int { @size + 1 }
 
   inline fn write(self, edit out: List<u8>, order: Order) {
@@ -148,6 +181,7 @@ Str is Sortable {
 }
 
 Slice<T: Byte> is Sortable {
+  inline fn key_has_string() -> Bool { true }
   inline fn unescaped_key_size(self) -> Int { @size + 1 }
 
   inline fn write(self, edit out: List<u8>, order: Order) {
