@@ -71,6 +71,7 @@ pub fn decode<T: Sortable + Owned>(key: [u8]) -> T fails Malformed {
 
 // Decodes the key at the start of some bytes, and returns its value and how many bytes it took.
 pub fn decode_first<T: Sortable + Owned>(bytes: [u8]) -> (T, Size) fails Malformed {
+  bytes.prefetch(1024)  // The caller is likely to go on to the keys that follow.
   vectorized_if(T.key_has_string(), () => {
     var reader = Reader(bytes)
     value = T.read(edit reader, :ascending)
