@@ -1,6 +1,6 @@
 # regatta_keys
 
-Turns tuples into byte strings that sort in the same order, so that any store or sort can rank regatta results just by comparing bytes. Five million results take about 0.1 s to encode and 0.2 s to decode, on one core.
+Turns tuples into byte strings that sort in the same order, so that any store or sort can rank regatta results just by comparing bytes. Five million results take under 0.1 s to append to a buffer, and about as long to read back, on one core.
 
 Add it to your project with `stet add PATH/TO/THIS/FOLDER club/regatta_keys`.
 
@@ -15,12 +15,12 @@ fn main() {
 }
 ```
 
-A `RaceResult` sorts by class, then by most laps, then by lowest corrected time. demo/main.stet ranks a club race, and finds one class by its prefix. Build and run it with `stet build demo/main.stet -o tmp/demo && tmp/demo`. test/millions.stet, built in the same way, prints the timings.
+A `RaceResult` sorts by class, then by most laps, then by lowest corrected time. demo/main.stet ranks a club race, and finds one class by its prefix. Build and run it with `stet build demo/main.stet -o tmp/demo && tmp/demo`.
 
 | Call | What it does |
 |-|-|
-| `append(edit buffer, value)` | Appends the value's key. It allocates only if the buffer has to grow, so if you reserve room, allow 7 spare bytes |
-| `encode(value)` | Returns the key in a new list |
+| `append(edit buffer, value)` | Appends the value's key. It allocates only if the buffer has to grow |
+| `encode(value)` | Returns the key in a new list, which is allocated once unless escapes make it grow |
 | `decode<T>(key)` | Returns the value, with one new string for each string field |
 | `decode_first<T>(bytes)` | Returns the value whose key starts these bytes, and that key's size |
 
@@ -69,6 +69,19 @@ Going through a record's fields uses Stet's *parts*, which are still experimenta
 
 So a J70 that sailed 3 laps in 258 ms is `4a 37 30 00`, `7f ff ff ff ff ff ff fc`, `80 00 00 00 00 00 01 02`. The key of a tuple's first few fields is a prefix of just the keys that have those fields, which suits a range scan.
 
+## Speed and memory
+
+bench/archive.stet times five million invented results, alone and inside a record that adds a series, a race number and a boat's name. Run it with `stet build bench/archive.stet -o tmp/archive && tmp/archive`. These are its best times on one core of a Xeon with AVX-512, and in brackets with only AVX2.
+
+| | Results | Records |
+|-|-|-|
+| `append` to one buffer | 50 ms (90) | 105 ms (250) |
+| `decode_first` from it | 65 ms (65) | 145 ms (160) |
+| `encode`, keeping every key | 95 ms (135) | 165 ms (350) |
+| `decode` each of those | 65 ms (120) | 135 ms (310) |
+
+That drops each value once it's been read. Keeping five million decoded results, as test/millions.stet does, takes about 0.2 s. A decoded string of under 32 bytes usually holds 32, since that's faster than fitting it. Strings that have `00` or `01` in them take a slower path.
+
 ## What's proved, and what's tested
 
 Proved, for every input:
@@ -78,8 +91,8 @@ Proved, for every input:
 
 Only tested (tests/):
 - The order and round trip of whole tuples, records and race results, and of strings and the other integer types.
-- That exactly the bytes which some tuple produces are accepted. Strings are compared with a plain version, with the awkward bytes at every place in a word.
-- That appending leaves the buffer's earlier bytes alone.
+- That exactly the bytes which some tuple produces are accepted. Strings are compared with a plain version, with the awkward bytes at every place in a block of 64, and so are the reason and offset of each refusal.
+- That appending leaves the buffer's earlier bytes alone, and allocates nothing if the key fits.
 - Five million results, for their round trip and the order of each beside the next (test/millions.stet).
 
-The timings, and that appending allocates nothing for a field, were measured by hand.
+The timings were measured by hand.
