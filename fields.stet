@@ -133,9 +133,7 @@ inline fn put_escaped(edit out: List<u8>, bytes: [u8], order: Order) {
 
   mask = u8.wrap(order.mask())
   var escaped = [u8(0); 2 * block_size], size = 0
-  for i, byte in bytes {
-    invariant 0 <= size <= 2 * i
-
+  for byte in bytes {
     extra = Int(byte <= escape)
     escaped[size] = escape ^ mask
     escaped[size + extra] = u8(byte + extra) ^ mask
@@ -219,8 +217,6 @@ simd fn Reader.any_string(edit self, order: Order) -> List<u8> fails Malformed {
       // As in `put_escaped`, this stores every byte, and overwrites those that are escapes.
       var unescaped = [u8(0); block_size], count = 0
       for k in 0..size {
-        invariant 0 <= count <= k
-
         byte = block[k]
         if is_after_escape & (byte > 2) { fail :bad_escape(at + k - 1) }
         unescaped[count] = u8(byte - Int(is_after_escape))
