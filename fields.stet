@@ -3,7 +3,6 @@
 // No field's bytes are a prefix of those of another value of its type. So two keys first differ
 // inside the first field in which their tuples differ, and inverting that field reverses its order.
 
-import hint
 import masks
 import ./scheme
 
@@ -104,12 +103,10 @@ pub inline fn put_string(edit out: List<u8>, string: [u8], order: Order) {
     }
   }
 
-  hint.cold_path()
   put_any_string(edit out, string, order)
 }
 
 simd fn put_any_string(edit out: List<u8>, string: [u8], order: Order) {
-  hint.no_inline()
   var rest = string
   while rest.size > 0 {
     size = min(rest.size, block_size)
@@ -194,10 +191,7 @@ inline fn Reader.short_string_size(self, block: Block, is_unusual: fn(u8) -> Boo
 // Reads a string field, and returns its bytes with the escapes undone.
 pub inline fn Reader.string(edit self, order: Order) -> List<u8> fails Malformed {
   block = @block(@at, order)
-  size = @short_string_size(block, byte => byte <= escape) else {
-    hint.cold_path()
-    return @any_string(order)
-  }
+  size = @short_string_size(block, byte => byte <= escape) else return @any_string(order)
 
   @at += size + 1
   var string = block[..short_size].list()
@@ -206,7 +200,6 @@ pub inline fn Reader.string(edit self, order: Order) -> List<u8> fails Malformed
 }
 
 simd fn Reader.any_string(edit self, order: Order) -> List<u8> fails Malformed {
-  hint.no_inline()
   var string = List<u8>(), at = @at, is_after_escape = false
   loop {
     block = @block(at, order)
@@ -242,10 +235,7 @@ pub inline fn Reader.text(edit self, order: Order) -> Text fails Malformed {
   block = @block(@at, order)
 
   // As a signed number, a byte that isn't ASCII is below the escape too.
-  size = @short_string_size(block, byte => i8.wrap(byte) <= i8(escape)) else {
-    hint.cold_path()
-    return @any_text(order)
-  }
+  size = @short_string_size(block, byte => i8.wrap(byte) <= i8(escape)) else return @any_text(order)
 
   @at += size + 1
   var ascii = [Ascii(0); short_size]
@@ -256,7 +246,6 @@ pub inline fn Reader.text(edit self, order: Order) -> Text fails Malformed {
 }
 
 simd fn Reader.any_text(edit self, order: Order) -> Text fails Malformed {
-  hint.no_inline()
   start = @at
   @string(order).into_text() else fail :not_utf8(start)
 }
