@@ -86,7 +86,7 @@ That drops each value once it's been read. Keeping five million decoded results,
 
 Proved, for every input:
 - The key of a lone Int, ascending or descending, sorts as it should and decodes to the same number (proved.stet).
-- In the string format, two different strings decide the order of their keys, ascending or descending, whatever follows them (scheme.stet). That covers zero bytes and prefixes. That the fast encoder writes this format is only tested.
+- In the string format, two different strings decide the order of their keys, ascending or descending, whatever follows them (scheme.stet). That covers zero bytes and prefixes. The fast encoder writes exactly this format (fields.stet).
 - No bytes can make decoding a `RaceResult` panic, short of running out of memory (proved.stet).
 
 Only tested (tests/):

@@ -73,6 +73,9 @@ type Block = [u8; block_size]
 // Returns the bytes, followed by zeros.
 inline fn padded(bytes: [u8]) -> Block {
   require bytes.size <= block_size
+  claim every k in 0..block_size {
+    result[k] == if k < bytes.size { bytes[k] } else { 0 }
+  }
 
   var block = [u8(0); block_size]
   block[..bytes.size].copy_from(bytes)
@@ -81,6 +84,8 @@ inline fn padded(bytes: [u8]) -> Block {
 
 // Inverts a block if it's descending.
 inline fn oriented(block: Block, order: Order) -> Block {
+  claim every k in 0..block_size { result[k] == scheme.stored(block[k], order) }
+
   mask = u8.wrap(order.mask())
   var out = [u8(0); block_size]
   for k in 0..block_size { out[k] = block[k] ^ mask }
@@ -92,11 +97,13 @@ inline fn special_bits(block: Block) -> u64 { masks.bitmask_x64(k => block[k] <=
 
 // Appends a string's bytes, escaped, and then the terminator.
 pub inline fn put_string(edit out: List<u8>, string: [u8], order: Order) {
-  tested claim out == old out + scheme.string_field(string, order)
+  claim out == old out + scheme.string_field(string, order)
 
   if string.size < block_size {
     block = padded(string)
     if special_bits(block).trailing_zeros() == string.size {
+      proof scheme.ordinary_bytes(string, oriented(block, order)[..string.size], order)
+
       // The first byte of padding is the terminator.
       out.extend(oriented(block, order)[..string.size + 1])
       return
@@ -107,16 +114,22 @@ pub inline fn put_string(edit out: List<u8>, string: [u8], order: Order) {
 }
 
 simd fn put_any_string(edit out: List<u8>, string: [u8], order: Order) {
+  claim out == old out + scheme.string_field(string, order)
+
   var rest = string
   while rest.size > 0 {
+    invariant out + scheme.string_field(rest, order) == old out + scheme.string_field(string, order)
+
     size = min(rest.size, block_size)
     block = padded(rest[..size])
     if special_bits(block).trailing_zeros() == size {
+      proof scheme.ordinary_bytes(rest[..size], oriented(block, order)[..size], order)
       out.extend(oriented(block, order)[..size])
     } else {
       put_escaped(edit out, rest[..size], order)
     }
 
+    proof scheme.escaped_join(rest[..size], rest[size..], order)
     rest = rest[size..]
   }
 
@@ -127,10 +140,13 @@ simd fn put_any_string(edit out: List<u8>, string: [u8], order: Order) {
 // escape before every byte, and overwrites those that aren't needed.
 inline fn put_escaped(edit out: List<u8>, bytes: [u8], order: Order) {
   require bytes.size <= block_size
+  claim out == old out + scheme.escaped(bytes, order)
 
   mask = u8.wrap(order.mask())
   var escaped = [u8(0); 2 * block_size], size = 0
-  for byte in bytes {
+  for at, byte in bytes {
+    invariant size <= 2 * at and escaped[..size] == scheme.escaped(bytes[..at], order)
+
     extra = Int(byte <= escape)
     escaped[size] = escape ^ mask
     escaped[size + extra] = u8(byte + extra) ^ mask

@@ -2,13 +2,14 @@
 import ./fields { Order }
 
 pub spec fn string_field(string: [u8], order: Order) -> [u8] {
-  claim result.size >= 1
-
-  if string.size == 0 { return [stored(0, order)] }
-  escaped(string[0], order) + string_field(string[1..], order)
+  escaped(string, order) + [stored(0, order)]
 }
 
-spec fn escaped(byte: u8, order: Order) -> [u8] {
+pub spec fn escaped(bytes: [u8], order: Order) -> [u8] {
+  bytes.flat_map(byte => escaped_byte(byte, order))
+}
+
+spec fn escaped_byte(byte: u8, order: Order) -> [u8] {
   if byte >= 2 {
     [stored(byte, order)]
   } else {
@@ -16,7 +17,8 @@ spec fn escaped(byte: u8, order: Order) -> [u8] {
   }
 }
 
-spec fn stored(byte: u8, order: Order) -> u8 {
+// Inverts a byte if it's descending, which is also how a stored byte is read.
+pub spec fn stored(byte: u8, order: Order) -> u8 {
   if order is :ascending { byte } else { u8.wrap(255 - byte) }
 }
 
@@ -34,12 +36,35 @@ pub proof fn strings_decide_the_order(
   spec key_b = string_field(b, order) + after_b
   claim if order is :ascending { key_a.less(key_b) } else { key_b.less(key_a) }
 
+  first_byte_comes_first(a, order)
+  first_byte_comes_first(b, order)
+
   // If the strings start with the same byte, so do their keys, and the rest decides. Otherwise the
   // keys differ within their first two bytes.
   if a.size > 0 and a[0] == b[0] {
     strings_decide_the_order(a[1..], b[1..], after_a, after_b, order)
-    spec size = escaped(a[0], order).size
+    spec size = escaped_byte(a[0], order).size
     prove key_a[size..] == string_field(a[1..], order) + after_a
     less_past(key_a, key_b, size)
   }
+}
+
+proof fn first_byte_comes_first(string: [u8], order: Order) {
+  claim string_field(string, order)
+    == if string.first() is some(byte) {
+      escaped_byte(byte, order) + string_field(string[1..], order)
+    } else {
+      [stored(0, order)]
+    }
+}
+
+pub proof fn escaped_join(a: [u8], b: [u8], order: Order) {
+  claim escaped(a + b, order) == escaped(a, order) + escaped(b, order)
+}
+
+// Bytes that need no escape are stored one for one.
+pub proof fn ordinary_bytes(bytes: [u8], written: [u8], order: Order) {
+  require written.size == bytes.size
+  require every k in 0..bytes.size { bytes[k] >= 2 and written[k] == stored(bytes[k], order) }
+  claim escaped(bytes, order) == written
 }
