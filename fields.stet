@@ -53,6 +53,8 @@ fn Order.mask(self) -> u64 {
 
 // Appends the low `width` bytes of `bits`, most significant first.
 pub inline fn put_integer(edit out: List<u8>, bits: u64, width: Width, order: Order) {
+  claim out == old out + scheme.integer_field(bits % pow256(width), width, order)
+
   stored = bits ^ order.mask()
   var bytes = [u8(0); 8]
   match width {
@@ -62,6 +64,10 @@ pub inline fn put_integer(edit out: List<u8>, bits: u64, width: Width, order: Or
     else => bytes.store_be64(0, stored)
   }
 
+  spec field = scheme.integer_field(bits % pow256(width), width, order)
+  prove big_endian(bytes[..width]) == stored % pow256(width) by { cases width }
+  prove big_endian(field) == stored % pow256(width) by { cases width }
+  proof big_endian_order(bytes[..width], field)
   out.extend(bytes[..width])  // This is one store, where `put_be64` makes two.
 }
 

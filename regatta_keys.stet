@@ -13,6 +13,7 @@ must only panic explicitly
 
 import type_parts { Slice, Unmet }
 import ./fields { Reader }
+import ./scheme
 
 pub type Order = fields.Order
 pub type Malformed = fields.Malformed
@@ -26,7 +27,13 @@ pub trait Sortable reads, builds {
 
   // The size of the value's key, leaving out the byte that each escape adds.
   internal unescaped_key_size(self) -> Int
+
+  // The value's key, as README.md describes it. Only proofs use this.
+  internal spec key(self, order: Order) -> [u8]
+
   internal write(self, edit out: List<u8>, order: Order)
+    claim out == old out + @key(order)
+
   internal read(edit reader: Reader, order: Order) -> Self fails Malformed
 
   else "A key's field can be an integer, a string, or a record or a tuple of those."
@@ -46,11 +53,15 @@ pub fn Descending.new(take value: T) -> Descending<T> { Descending { value } }
 
 // Appends the key of a value to `out`. It allocates only if `out` has to grow.
 pub fn append<T: Sortable>(edit out: List<u8>, value: T) {
+  claim out == old out + value.key(:ascending)
+
   vectorized_if(T.key_has_string(), () => value.write(edit out, :ascending))
 }
 
 // Returns the key of a value in a list of its own. For many keys, `append` is faster.
 pub fn encode<T: Sortable>(value: T) -> List<u8> {
+  claim result == value.key(:ascending)
+
   vectorized_if(T.key_has_string(), () => {
     var key = List<u8>()
     key.reserve(value.unescaped_key_size())
@@ -101,6 +112,15 @@ every record of Sortable is Sortable {
     size
   }
 
+  spec fn key(self, order: Order) -> [u8] {
+    var key = List<u8>()
+    for part in Self {
+      key += self[part].key(order.nested(part.note else :ascending))
+    }
+
+    key
+  }
+
   inline fn write(self, edit out: List<u8>, order: Order) {
     for part in Self {
       self[part].write(edit out, order.nested(part.note else :ascending))
@@ -131,6 +151,12 @@ every wrapper of Sortable is Sortable {
     size
   }
 
+  spec fn key(self, order: Order) -> [u8] {
+    var key = List<u8>()
+    for part in Self { key += self[part].key(order) }
+    key
+  }
+
   inline fn write(self, edit out: List<u8>, order: Order) {
     for part in Self { self[part].write(edit out, order) }
   }
@@ -146,6 +172,7 @@ every wrapper of Sortable is Sortable {
 Text is Sortable {
   inline fn key_has_string() -> Bool { true }
   inline fn unescaped_key_size(self) -> Int { @size + 1 }
+  spec fn key(self, order: Order) -> [u8] { scheme.string_field(self, order) }
 
   inline fn write(self, edit out: List<u8>, order: Order) {
     fields.put_string(edit out, self, order)
@@ -157,6 +184,7 @@ Text is Sortable {
 List<T: Byte> is Sortable {
   inline fn key_has_string() -> Bool { true }
   inline fn unescaped_key_size(self) -> Int { @size + 1 }
+  spec fn key(self, order: Order) -> [u8] { scheme.string_field(T.as_bytes(self), order) }
 
   inline fn write(self, edit out: List<u8>, order: Order) {
     fields.put_string(edit out, T.as_bytes(self), order)
@@ -173,6 +201,7 @@ List<T: Byte> is Sortable {
 Str is Sortable {
   inline fn key_has_string() -> Bool { true }
   inline fn unescaped_key_size(self) -> Int { @size + 1 }
+  spec fn key(self, order: Order) -> [u8] { scheme.string_field(self, order) }
 
   inline fn write(self, edit out: List<u8>, order: Order) {
     fields.put_string(edit out, self, order)
@@ -184,6 +213,7 @@ Str is Sortable {
 Slice<T: Byte> is Sortable {
   inline fn key_has_string() -> Bool { true }
   inline fn unescaped_key_size(self) -> Int { @size + 1 }
+  spec fn key(self, order: Order) -> [u8] { scheme.string_field(T.as_bytes(self), order) }
 
   inline fn write(self, edit out: List<u8>, order: Order) {
     fields.put_string(edit out, T.as_bytes(self), order)
@@ -209,6 +239,7 @@ u8 is Byte {
 
 Int is Sortable {
   inline fn unescaped_key_size(self) -> Int { 8 }
+  spec fn key(self, order: Order) -> [u8] { scheme.integer_field(self + (1 << 63), 8, order) }
 
   inline fn write(self, edit out: List<u8>, order: Order) {
     fields.put_integer(edit out, u64.wrap(self) ^ (1 << 63), 8, order)
@@ -221,6 +252,7 @@ Int is Sortable {
 
 i32 is Sortable {
   inline fn unescaped_key_size(self) -> Int { 4 }
+  spec fn key(self, order: Order) -> [u8] { scheme.integer_field(self + (1 << 31), 4, order) }
 
   inline fn write(self, edit out: List<u8>, order: Order) {
     fields.put_integer(edit out, u64.wrap(self) ^ (1 << 31), 4, order)
@@ -233,6 +265,7 @@ i32 is Sortable {
 
 i16 is Sortable {
   inline fn unescaped_key_size(self) -> Int { 2 }
+  spec fn key(self, order: Order) -> [u8] { scheme.integer_field(self + (1 << 15), 2, order) }
 
   inline fn write(self, edit out: List<u8>, order: Order) {
     fields.put_integer(edit out, u64.wrap(self) ^ (1 << 15), 2, order)
@@ -245,6 +278,7 @@ i16 is Sortable {
 
 i8 is Sortable {
   inline fn unescaped_key_size(self) -> Int { 1 }
+  spec fn key(self, order: Order) -> [u8] { scheme.integer_field(self + (1 << 7), 1, order) }
 
   inline fn write(self, edit out: List<u8>, order: Order) {
     fields.put_integer(edit out, u64.wrap(self) ^ (1 << 7), 1, order)
@@ -259,6 +293,7 @@ i8 is Sortable {
 
 u64 is Sortable {
   inline fn unescaped_key_size(self) -> Int { 8 }
+  spec fn key(self, order: Order) -> [u8] { scheme.integer_field(self, 8, order) }
 
   inline fn write(self, edit out: List<u8>, order: Order) {
     fields.put_integer(edit out, self, 8, order)
@@ -269,6 +304,7 @@ u64 is Sortable {
 
 u32 is Sortable {
   inline fn unescaped_key_size(self) -> Int { 4 }
+  spec fn key(self, order: Order) -> [u8] { scheme.integer_field(self, 4, order) }
 
   inline fn write(self, edit out: List<u8>, order: Order) {
     fields.put_integer(edit out, self, 4, order)
@@ -279,6 +315,7 @@ u32 is Sortable {
 
 u16 is Sortable {
   inline fn unescaped_key_size(self) -> Int { 2 }
+  spec fn key(self, order: Order) -> [u8] { scheme.integer_field(self, 2, order) }
 
   inline fn write(self, edit out: List<u8>, order: Order) {
     fields.put_integer(edit out, self, 2, order)
@@ -289,6 +326,7 @@ u16 is Sortable {
 
 u8 is Sortable {
   inline fn unescaped_key_size(self) -> Int { 1 }
+  spec fn key(self, order: Order) -> [u8] { scheme.integer_field(self, 1, order) }
 
   inline fn write(self, edit out: List<u8>, order: Order) {
     fields.put_integer(edit out, self, 1, order)

@@ -1,5 +1,12 @@
 // The format of a string field, stated plainly, and the proof that it keeps strings in order.
-import ./fields { Order }
+import ./fields { Order, Width }
+
+// An integer's rank is how many values of its type are below it.
+pub spec fn integer_field(rank: Int, width: Width, order: Order) -> [u8] {
+  require 0 <= rank < pow256(width)
+
+  big_endian_bytes(if order is :ascending { rank } else { pow256(width) - 1 - rank }, width)
+}
 
 pub spec fn string_field(string: [u8], order: Order) -> [u8] {
   escaped(string, order) + [stored(0, order)]
