@@ -166,8 +166,24 @@ pub type Reader { input: [u8], pub readonly at: Size } where at <= input.size
 
 pub fn Reader.new(input: [u8]) -> Reader { Reader { input, at: 0 } }
 
+// The bytes that haven't been read yet.
+pub spec fn Reader.rest(self) -> [u8] { @input[@at..] }
+
+// True if `field` comes next.
+pub spec fn Reader.is_before(self, field: [u8]) -> Bool { @rest().starts_with(field) }
+
+// True if reading just `field` takes `earlier` to this reader.
+pub spec fn Reader.is_past(self, field: [u8], earlier: Reader) -> Bool {
+  @input == earlier.input and @at == earlier.at + field.size and @input[earlier.at..@at] == field
+}
+
 // Reads an integer field into the low `width` bytes of the result. The caller drops the others.
 pub inline fn Reader.integer(edit self, width: Width, order: Order) -> u64 fails Malformed {
+  claim succeeds == ((old self).rest().size >= width)
+  claim if succeeds {
+    @is_past(scheme.integer_field(result % pow256(width), width, order), old self)
+  }
+
   if @input.size - @at < width { fail :truncated(@at) }
   stored: u64 = match width {
     1 => @input[@at]
@@ -176,6 +192,11 @@ pub inline fn Reader.integer(edit self, width: Width, order: Order) -> u64 fails
     else => @input.load_be64(@at)
   }
 
+  spec bytes = @input[@at..@at + width]
+  spec field = scheme.integer_field((stored ^ order.mask()) % pow256(width), width, order)
+  prove big_endian(bytes) == stored by { cases width }
+  prove big_endian(field) == stored by { cases width }
+  proof big_endian_order(bytes, field)
   @at += width
   stored ^ order.mask()
 }
@@ -184,6 +205,9 @@ pub inline fn Reader.integer(edit self, width: Width, order: Order) -> u64 fails
 // input's end mean nothing.
 inline fn Reader.block(self, at: Size, order: Order) -> Block {
   require at <= @input.size
+  claim every k in 0..min(block_size, @input.size - at) {
+    result[k] == scheme.stored(@input[at + k], order)
+  }
 
   // A whole block loads sooner than part of one. The margin is there to make this branch easy to
   // predict, since separate keys often have sizes on both sides of a block's.
@@ -212,9 +236,16 @@ inline fn Reader.short_string_size(self, block: Block, is_unusual: fn(u8) -> Boo
 
 // Reads a string field, and returns its bytes with the escapes undone.
 pub inline fn Reader.string(edit self, order: Order) -> List<u8> fails Malformed {
+  claim if succeeds { @is_past(scheme.string_field(result, order), old self) }
+  claim every string: List<u8> {
+    if (old self).is_before(scheme.string_field(string, order)) { succeeds and result == string }
+  }
+
+  proof scheme.fields_are_recognized(@rest(), order)
   block = @block(@at, order)
   size = @short_string_size(block, byte => byte <= escape) else return @any_string(order)
 
+  proof scheme.ordinary_bytes(block[..size], @input[@at..@at + size], order)
   @at += size + 1
   var string = block[..short_size].list()
   string.truncate(size)
@@ -222,17 +253,37 @@ pub inline fn Reader.string(edit self, order: Order) -> List<u8> fails Malformed
 }
 
 simd fn Reader.any_string(edit self, order: Order) -> List<u8> fails Malformed {
+  claim if succeeds { @is_past(scheme.string_field(result, order), old self) }
+  claim succeeds == scheme.starts_with_field((old self).rest(), order)
+
   var string = List<u8>(), at = @at, is_after_escape = false
   loop {
+    invariant @at <= at <= @input.size
+    invariant @input[@at..at] == scheme.partly_escaped(string, is_after_escape, order)
+
     block = @block(at, order)
     size = min(masks.bitmask_x64(k => block[k] == terminator).trailing_zeros(), @input.size - at)
     if special_bits(block).trailing_zeros() >= size and not is_after_escape {
+      proof scheme.ordinary_bytes(block[..size], @input[at..at + size], order)
+      proof scheme.escaped_join(string, block[..size], order)
       string.extend(block[..size])
     } else {
       // As in `put_escaped`, this stores every byte, and overwrites those that are escapes.
       var unescaped = [u8(0); block_size], count = 0
       for k in 0..size {
+        invariant 0 <= count <= k
+        invariant @input[@at..at + k]
+          == scheme.partly_escaped(string + unescaped[..count], is_after_escape, order)
+
         byte = block[k]
+        proof scheme.next_byte(
+          @input,
+          @at,
+          at + k,
+          string + unescaped[..count],
+          is_after_escape,
+          order,
+        )
         if is_after_escape & (byte > 2) { fail :bad_escape(at + k - 1) }
         unescaped[count] = u8(byte - Int(is_after_escape))
         is_after_escape = (byte == escape) & (not is_after_escape)
@@ -243,6 +294,7 @@ simd fn Reader.any_string(edit self, order: Order) -> List<u8> fails Malformed {
     }
 
     at += size
+    proof scheme.next_byte(@input, @at, at, string, is_after_escape, order)
     if at == @input.size { fail :truncated(@at) }
     if size < block_size {
       if is_after_escape { fail :bad_escape(at - 1) }

@@ -75,3 +75,109 @@ pub proof fn ordinary_bytes(bytes: [u8], written: [u8], order: Order) {
   require every k in 0..bytes.size { bytes[k] >= 2 and written[k] == stored(bytes[k], order) }
   claim escaped(bytes, order) == written
 }
+
+// No string's field is a prefix of another's.
+proof fn only_one_field_fits(a: [u8], b: [u8], bytes: [u8], order: Order) {
+  require bytes.starts_with(string_field(a, order)), bytes.starts_with(string_field(b, order))
+  claim a == b
+
+  spec after_a = bytes[string_field(a, order).size..]
+  spec after_b = bytes[string_field(b, order).size..]
+  prove string_field(a, order) + after_a == string_field(b, order) + after_b
+  if a.less(b) { strings_decide_the_order(a, b, after_a, after_b, order) }
+  if b.less(a) { strings_decide_the_order(b, a, after_b, after_a, order) }
+}
+
+// The rest of this file is for the proofs of the readers.
+
+// True if these bytes start with the field of some string.
+pub spec fn starts_with_field(bytes: [u8], order: Order) -> Bool {
+  if bytes.size == 0 { return false }
+  match stored(bytes[0], order) {
+    0 => true
+    1 => bytes.size >= 2
+      and 1 <= stored(bytes[1], order) <= 2
+      and starts_with_field(bytes[2..], order)
+    else => starts_with_field(bytes[1..], order)
+  }
+}
+
+// Bytes start with the field of at most one string, and `starts_with_field` is true if they do.
+pub proof fn fields_are_recognized(bytes: [u8], order: Order) {
+  claim every a: List<u8> {
+    if bytes.starts_with(string_field(a, order)) { starts_with_field(bytes, order) }
+  } by {
+    field_is_recognized(a, bytes, order)
+  }
+
+  claim every a: List<u8> {
+    every b: List<u8> {
+      if bytes.starts_with(string_field(a, order)) and bytes.starts_with(string_field(b, order)) {
+        a == b
+      }
+    }
+  } by {
+    only_one_field_fits(a, b, bytes, order)
+  }
+}
+
+proof fn field_is_recognized(string: [u8], bytes: [u8], order: Order) {
+  require bytes.starts_with(string_field(string, order))
+  claim starts_with_field(bytes, order)
+
+  spec rest = bytes[escaped(string, order).size..]
+  prove bytes == escaped(string, order) + rest
+  is_field_after(string, rest, order)
+}
+
+proof fn is_field_after(string: [u8], rest: [u8], order: Order) {
+  claim starts_with_field(escaped(string, order) + rest, order) == starts_with_field(rest, order)
+
+  if string.first() is some(byte) {
+    is_field_after(string[1..], rest, order)
+    prove (escaped(string, order) + rest)[escaped_byte(byte, order).size..]
+      == escaped(string[1..], order) + rest
+  }
+}
+
+// What a reader has passed over, once it has this much of a string and perhaps half of an escape.
+pub spec fn partly_escaped(string: [u8], is_after_escape: Bool, order: Order) -> [u8] {
+  if is_after_escape { escaped(string, order) + [stored(1, order)] } else { escaped(string, order) }
+}
+
+// What the byte at `at` means to a reader that has got there from `start`.
+pub proof fn next_byte(
+  input: [u8],
+  start: Int,
+  at: Int,
+  string: [u8],
+  is_after_escape: Bool,
+  order: Order,
+) {
+  require 0 <= start <= at <= input.size
+  require input[start..at] == partly_escaped(string, is_after_escape, order)
+
+  spec is_field = starts_with_field(input[start..], order)
+  claim if at == input.size {
+    not is_field
+  } else {
+    byte = stored(input[at], order)
+    if is_after_escape {
+      if 1 <= byte <= 2 {
+        input[start..at + 1] == escaped(string + [u8(byte - 1)], order)
+      } else {
+        not is_field
+      }
+    } else if byte == 0 {
+      is_field and input[start..at + 1] == string_field(string, order)
+    } else if byte == 1 {
+      input[start..at + 1] == partly_escaped(string, true, order)
+    } else {
+      input[start..at + 1] == escaped(string + [byte], order)
+    }
+  }
+
+  spec end = at - Int(is_after_escape)
+  prove input[start..] == escaped(string, order) + input[end..]
+  is_field_after(string, input[end..], order)
+}
