@@ -306,20 +306,33 @@ simd fn Reader.any_string(edit self, order: Order) -> List<u8> fails Malformed {
 
 // Reads a text field. A short one that's all ASCII needs no other check that it's UTF-8.
 pub inline fn Reader.text(edit self, order: Order) -> Text fails Malformed {
+  claim if succeeds { @is_past(scheme.string_field(result, order), old self) }
+  claim every text: Text {
+    if (old self).is_before(scheme.string_field(text, order)) { succeeds and result == text }
+  }
+
+  proof scheme.fields_are_recognized(@rest(), order)
   block = @block(@at, order)
 
   // As a signed number, a byte that isn't ASCII is below the escape too.
   size = @short_string_size(block, byte => i8.wrap(byte) <= i8(escape)) else return @any_text(order)
 
+  proof scheme.ordinary_bytes(block[..size], @input[@at..@at + size], order)
   @at += size + 1
   var ascii = [Ascii(0); short_size]
   for k in 0..short_size { ascii[k] = block[k] & 0x7f }  // This only changes bytes past the text.
   var text = ascii.list()
   text.truncate(size)
+  prove Text.of(text).bytes == block[..size]
   Text.of(text)
 }
 
 simd fn Reader.any_text(edit self, order: Order) -> Text fails Malformed {
+  claim if succeeds { @is_past(scheme.string_field(result, order), old self) }
+  claim every text: Text {
+    if (old self).is_before(scheme.string_field(text, order)) { succeeds and result == text }
+  }
+
   start = @at
   @string(order).into_text() else fail :not_utf8(start)
 }
