@@ -35,6 +35,10 @@ pub trait Sortable reads, builds {
     claim out == old out + @key(order)
 
   internal read(edit reader: Reader, order: Order) -> Self fails Malformed
+    claim if succeeds { reader.is_past(result.key(order), old reader) }
+    claim every value: Self {
+      if (old reader).is_before(value.key(order)) { succeeds and identical(result, value) }
+    }
 
   else "A key's field can be an integer, a string, or a record or a tuple of those."
 }
@@ -72,6 +76,11 @@ pub fn encode<T: Sortable>(value: T) -> List<u8> {
 
 // Returns the value whose key this is, or fails if no T has this key.
 pub fn decode<T: Sortable + Owned>(key: [u8]) -> T fails Malformed {
+  claim if succeeds { key == result.key(:ascending) }
+  claim every value: T {
+    if key == value.key(:ascending) { succeeds and identical(result, value) }
+  }
+
   vectorized_if(T.key_has_string(), () => {
     var reader = Reader(key)
     value = T.read(edit reader, :ascending)
@@ -82,6 +91,14 @@ pub fn decode<T: Sortable + Owned>(key: [u8]) -> T fails Malformed {
 
 // Decodes the key at the start of some bytes, and returns its value and how many bytes it took.
 pub fn decode_first<T: Sortable + Owned>(bytes: [u8]) -> (T, Size) fails Malformed {
+  claim if succeeds {
+    result.1 <= bytes.size and bytes[..result.1] == result.0.key(:ascending)
+  }
+
+  claim every value: T {
+    if bytes.starts_with(value.key(:ascending)) { succeeds and identical(result.0, value) }
+  }
+
   bytes.prefetch(1024)  // The caller is likely to go on to the keys that follow.
   vectorized_if(T.key_has_string(), () => {
     var reader = Reader(bytes)
@@ -228,6 +245,10 @@ fn borrow_was_decoded() -> never { panic("only a type that's Owned can be decode
 trait Byte {
   as_bytes(items: [Self]) -> [u8]
   from_bytes(take bytes: List<u8>) -> List<Self>
+    claim Self.as_bytes(result) == old bytes
+    claim every items: List<Self> {
+      if Self.as_bytes(items) == old bytes { identical(result, items) }
+    }
 }
 
 u8 is Byte {
