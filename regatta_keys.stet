@@ -34,11 +34,11 @@ pub trait Sortable reads, builds {
   internal write(self, edit out: List<u8>, order: Order)
     claim out == old out + @key(order)
 
+  // That every value reads back is claimed in proved.stet, type by type. A caller's release may
+  // have to prove the claims here for its own types, and that one is false if a field is marked
+  // `skip`, and too slow for a wide record.
   internal read(edit reader: Reader, order: Order) -> Self fails Malformed
     claim if succeeds { reader.is_past(result.key(order), old reader) }
-    claim every value: Self {
-      if (old reader).is_before(value.key(order)) { succeeds and identical(result, value) }
-    }
 
   else "A key's field can be an integer, a string, or a record or a tuple of those."
 }
@@ -77,9 +77,6 @@ pub fn encode<T: Sortable>(value: T) -> List<u8> {
 // Returns the value whose key this is, or fails if no T has this key.
 pub fn decode<T: Sortable + Owned>(key: [u8]) -> T fails Malformed {
   claim if succeeds { key == result.key(:ascending) }
-  claim every value: T {
-    if key == value.key(:ascending) { succeeds and identical(result, value) }
-  }
 
   vectorized_if(T.key_has_string(), () => {
     var reader = Reader(key)
@@ -93,10 +90,6 @@ pub fn decode<T: Sortable + Owned>(key: [u8]) -> T fails Malformed {
 pub fn decode_first<T: Sortable + Owned>(bytes: [u8]) -> (T, Size) fails Malformed {
   claim if succeeds {
     result.1 <= bytes.size and bytes[..result.1] == result.0.key(:ascending)
-  }
-
-  claim every value: T {
-    if bytes.starts_with(value.key(:ascending)) { succeeds and identical(result.0, value) }
   }
 
   bytes.prefetch(1024)  // The caller is likely to go on to the keys that follow.
@@ -246,9 +239,6 @@ trait Byte {
   as_bytes(items: [Self]) -> [u8]
   from_bytes(take bytes: List<u8>) -> List<Self>
     claim Self.as_bytes(result) == old bytes
-    claim every items: List<Self> {
-      if Self.as_bytes(items) == old bytes { identical(result, items) }
-    }
 }
 
 u8 is Byte {
