@@ -1,6 +1,7 @@
 // Laws about whole calls. This file has no "pub module" line, so the package's users can't import
 // it.
 import ./regatta_keys { Descending, RaceResult, Sortable, decode, decode_first, encode }
+import ./scheme
 
 // No bytes can crash the decoder of results.
 pub fn decode_result(key: [u8]) -> RaceResult {
@@ -9,30 +10,78 @@ pub fn decode_result(key: [u8]) -> RaceResult {
   decode<RaceResult>(key)
 }
 
-// An Int's key keeps its order, or reverses it if it's descending, and decodes to the same number.
+// The key of each type of field sorts as its values do, or the other way if it's descending, and
+// decodes to the same value.
 
-pub fn ints_keep_their_order(a: Int, b: Int) -> Bool {
-  claim result
-
-  (encode(a) < encode(b)) == (a < b)
+fn keeps_order<T: Sortable + Owned + Ordered + Copy>(a: T, b: T) -> Bool {
+  (encode(a) < encode(b)) == (a < b) and (encode(Descending(a)) < encode(Descending(b))) == (a > b)
 }
 
-pub fn descending_ints_reverse_their_order(a: Int, b: Int) -> Bool {
-  claim result
-
-  (encode(Descending(a)) < encode(Descending(b))) == (a > b)
+fn survives<T: Sortable + Owned + Equal + Copy>(value: T) -> Bool {
+  decode<T>(encode(value)) == value
+    and decode<Descending<T>>(encode(Descending(value))).value == value
 }
 
-pub fn int_survives(n: Int) -> Bool {
+pub fn ints_sort_and_survive(a: Int, b: Int) -> Bool {
   claim succeeds and result
 
-  decode<Int>(encode(n)) == n
+  keeps_order(a, b) and survives(a)
 }
 
-pub fn descending_int_survives(n: Int) -> Bool {
+pub fn i32s_sort_and_survive(a: i32, b: i32) -> Bool {
   claim succeeds and result
 
-  decode<Descending<Int>>(encode(Descending(n))).value == n
+  keeps_order(a, b) and survives(a)
+}
+
+pub fn i16s_sort_and_survive(a: i16, b: i16) -> Bool {
+  claim succeeds and result
+
+  keeps_order(a, b) and survives(a)
+}
+
+pub fn i8s_sort_and_survive(a: i8, b: i8) -> Bool {
+  claim succeeds and result
+
+  keeps_order(a, b) and survives(a)
+}
+
+pub fn u64s_sort_and_survive(a: u64, b: u64) -> Bool {
+  claim succeeds and result
+
+  keeps_order(a, b) and survives(a)
+}
+
+pub fn u32s_sort_and_survive(a: u32, b: u32) -> Bool {
+  claim succeeds and result
+
+  keeps_order(a, b) and survives(a)
+}
+
+pub fn u16s_sort_and_survive(a: u16, b: u16) -> Bool {
+  claim succeeds and result
+
+  keeps_order(a, b) and survives(a)
+}
+
+pub fn u8s_sort_and_survive(a: u8, b: u8) -> Bool {
+  claim succeeds and result
+
+  keeps_order(a, b) and survives(a)
+}
+
+pub fn texts_sort_and_survive(a: Text, b: Text) -> Bool {
+  claim succeeds and result
+
+  proof scheme.strings_keep_their_order(a, b)
+  keeps_order(a, b) and survives(a)
+}
+
+pub fn byte_lists_sort_and_survive(a: List<u8>, b: List<u8>) -> Bool {
+  claim succeeds and result
+
+  proof scheme.strings_keep_their_order(a, b)
+  keeps_order(a, b) and survives(a)
 }
 
 // Stands for a caller's record, at which the claims in regatta_keys.stet have to be provable too.

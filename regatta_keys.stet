@@ -201,6 +201,12 @@ List<T: Byte> is Sortable {
   }
 
   inline fn read(edit reader: Reader, order: Order) -> List<T> {
+    claim every string: List<u8> {
+      if (old reader).is_before(scheme.string_field(string, order)) {
+        succeeds and T.as_bytes(result) == string
+      }
+    }
+
     T.from_bytes(reader.string(order))
   }
 }

@@ -29,6 +29,19 @@ pub spec fn stored(byte: u8, order: Order) -> u8 {
   if order is :ascending { byte } else { u8.wrap(255 - byte) }
 }
 
+// Integers' fields compare as their ranks do, or the other way if they're descending.
+pub proof fn integers_keep_their_order(a: Int, b: Int, width: Width, order: Order) {
+  require 0 <= a < pow256(width), 0 <= b < pow256(width)
+
+  about integer_field(a, width, order), integer_field(b, width, order)
+
+  claim integer_field(a, width, order).less(integer_field(b, width, order))
+    == if order is :ascending { a < b } else { b < a }
+  claim (integer_field(a, width, order) == integer_field(b, width, order)) == (a == b)
+
+  big_endian_order(integer_field(a, width, order), integer_field(b, width, order))
+}
+
 // Two different strings decide the order of their keys, whatever fields follow them.
 pub proof fn strings_decide_the_order(
   a: [u8],
@@ -53,6 +66,20 @@ pub proof fn strings_decide_the_order(
     spec size = escaped_byte(a[0], order).size
     prove key_a[size..] == string_field(a[1..], order) + after_a
     less_past(key_a, key_b, size)
+  }
+}
+
+// The same, for any two strings that end their keys.
+pub proof fn strings_keep_their_order(a: [u8], b: [u8]) {
+  claim string_field(a, :ascending).less(string_field(b, :ascending)) == a.less(b)
+  claim string_field(a, :descending).less(string_field(b, :descending)) == b.less(a)
+
+  if a.less(b) {
+    strings_decide_the_order(a, b, [], [], :ascending)
+    strings_decide_the_order(a, b, [], [], :descending)
+  } else if b.less(a) {
+    strings_decide_the_order(b, a, [], [], :ascending)
+    strings_decide_the_order(b, a, [], [], :descending)
   }
 }
 
