@@ -1,6 +1,6 @@
 // Laws about whole calls. This file has no "pub module" line, so the package's users can't import
 // it.
-import ./regatta_keys { Descending, RaceResult, Sortable, decode, decode_first, encode }
+import ./regatta_keys { Descending, RaceResult, Sortable, append, decode, decode_first, encode }
 import ./scheme
 
 // No bytes can crash the decoder of results.
@@ -8,6 +8,53 @@ pub fn decode_result(key: [u8]) -> RaceResult {
   claim never panics
 
   decode<RaceResult>(key)
+}
+
+// The race officer's rule, in the spec's words.
+fn ranks_before(a: RaceResult, b: RaceResult) -> Bool {
+  if a.class != b.class { return a.class < b.class }
+  if a.laps != b.laps { return a.laps > b.laps }
+  a.corrected_ms < b.corrected_ms
+}
+
+pub fn results_are_ranked(a: RaceResult, b: RaceResult) -> Bool {
+  claim result
+
+  spec (laps_a, laps_b) = (a.laps.key(:descending), b.laps.key(:descending))
+  spec (time_a, time_b) = (a.corrected_ms.key(:ascending), b.corrected_ms.key(:ascending))
+  proof scheme.string_comes_first(a.class, b.class, laps_a + time_a, laps_b + time_b, :ascending)
+  proof scheme.same_size_comes_first(laps_a, laps_b, time_a, time_b)
+  (encode(a) < encode(b)) == ranks_before(a, b)
+}
+
+// A store that's keyed by results never overwrites one with a different one.
+pub fn results_never_share_a_key(a: RaceResult, b: RaceResult) -> Bool {
+  claim result
+
+  results_are_ranked(a, b) and results_are_ranked(b, a) and (encode(a) == encode(b)) == (a == b)
+}
+
+pub fn result_survives(boat: RaceResult) -> Bool {
+  claim succeeds and result
+
+  decode<RaceResult>(encode(boat)) == boat
+}
+
+// Appending leaves the earlier bytes alone, and the result reads back whatever comes after it.
+pub fn result_survives_in_a_buffer(earlier: [u8], boat: RaceResult, later: [u8]) -> Bool {
+  claim succeeds and result
+
+  var buffer = copy earlier
+  append(edit buffer, boat)
+  buffer.extend(later)
+  (decoded, size) = decode_first<RaceResult>(buffer[earlier.size..])
+  buffer.starts_with(earlier) and decoded == boat and buffer[earlier.size + size..] == later
+}
+
+pub fn accepted_result_is_a_key(bytes: [u8]) -> Bool {
+  claim result
+
+  accepts_only_keys<RaceResult>(bytes)
 }
 
 // The key of each type of field sorts as its values do, or the other way if it's descending, and

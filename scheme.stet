@@ -83,6 +83,32 @@ pub proof fn strings_keep_their_order(a: [u8], b: [u8]) {
   }
 }
 
+// Keys that start with a string compare by that, and by what follows it only if it's a tie.
+pub proof fn string_comes_first(a: [u8], b: [u8], after_a: [u8], after_b: [u8], order: Order) {
+  claim (string_field(a, order) + after_a).less(string_field(b, order) + after_b)
+    == if a == b { after_a.less(after_b) } else { a.less(b) == (order is :ascending) }
+
+  if a.less(b) {
+    strings_decide_the_order(a, b, after_a, after_b, order)
+  } else if b.less(a) {
+    strings_decide_the_order(b, a, after_b, after_a, order)
+  } else {
+    same_size_comes_first(string_field(a, order), string_field(b, order), after_a, after_b)
+  }
+}
+
+// The same goes for two fields of one size, such as integers.
+pub proof fn same_size_comes_first(a: [u8], b: [u8], after_a: [u8], after_b: [u8]) {
+  require a.size == b.size
+  claim (a + after_a).less(b + after_b) == if a == b { after_a.less(after_b) } else { a.less(b) }
+
+  if a == b {
+    less_past(a + after_a, b + after_b, a.size)
+  } else {
+    less_before(a + after_a, b + after_b, a.size)
+  }
+}
+
 proof fn first_byte_comes_first(string: [u8], order: Order) {
   claim string_field(string, order)
     == if string.first() is some(byte) {
