@@ -57,6 +57,61 @@ pub fn accepted_result_is_a_key(bytes: [u8]) -> Bool {
   accepts_only_keys<RaceResult>(bytes)
 }
 
+// A descending record reverses each of its fields, even one that's already descending.
+pub fn descending_results_are_ranked_in_reverse(a: RaceResult, b: RaceResult) -> Bool {
+  claim result
+
+  spec (laps_a, laps_b) = (a.laps.key(:ascending), b.laps.key(:ascending))
+  spec (time_a, time_b) = (a.corrected_ms.key(:descending), b.corrected_ms.key(:descending))
+  proof scheme.string_comes_first(a.class, b.class, laps_a + time_a, laps_b + time_b, :descending)
+  proof scheme.same_size_comes_first(laps_a, laps_b, time_a, time_b)
+  (encode(Descending(a)) < encode(Descending(b))) == ranks_before(b, a)
+}
+
+// A tuple that has the spec's hard cases: a descending string, zero bytes and a signed number.
+pub type Row = (Descending<Text>, List<u8>, Int)
+
+pub fn rows_sort_field_by_field(a: Row, b: Row) -> Bool {
+  claim result
+
+  spec (last_a, last_b) = (a.2.key(:ascending), b.2.key(:ascending))
+  spec (rest_a, rest_b) = (a.1.key(:ascending) + last_a, b.1.key(:ascending) + last_b)
+  proof scheme.string_comes_first(a.0.value, b.0.value, rest_a, rest_b, :descending)
+  proof scheme.string_comes_first(a.1, b.1, last_a, last_b, :ascending)
+  is_ahead = if a.0 != b.0 {
+    a.0.value > b.0.value
+  } else if a.1 != b.1 {
+    a.1 < b.1
+  } else {
+    a.2 < b.2
+  }
+
+  (encode(a) < encode(b)) == is_ahead
+}
+
+pub fn row_survives(row: Row) -> Bool {
+  claim succeeds and result
+
+  decoded = decode<Row>(encode(row))
+  prove decoded.0.value == row.0.value
+  prove decoded.1 == row.1
+  prove decoded.2 == row.2
+  decoded == row
+}
+
+pub fn accepted_row_is_a_key(bytes: [u8]) -> Bool {
+  claim result
+
+  accepts_only_keys<Row>(bytes)
+}
+
+// A borrowed string has the key of an owned one.
+pub fn borrowing_keeps_the_key(text: Text, bytes: List<u8>) -> Bool {
+  claim result
+
+  encode((text[..], Descending(bytes[..]))) == encode((text, Descending(bytes)))
+}
+
 // The key of each type of field sorts as its values do, or the other way if it's descending, and
 // decodes to the same value.
 
