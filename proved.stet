@@ -3,11 +3,89 @@
 import ./regatta_keys { Descending, RaceResult, Sortable, append, decode, decode_first, encode }
 import ./scheme
 
+// A tuple that has the spec's hard cases: a descending string, zero bytes and a signed number.
+pub type Row = (Descending<Text>, List<u8>, Int)
+
+pub type EveryField = (Text, List<u8>, Int, i32, i16, i8, u64, u32, u16, u8)
+
+// Stands for a caller's record, at which the claims in regatta_keys.stet have to be provable too.
+pub data Entry {
+  series: Text,
+  race: u16,
+  result: RaceResult,
+  boat: BoatName,
+  sail: SailNumber,
+  crew: (Text, Descending<Text>),
+  tag: List<u8>,
+  penalty: i8,
+  previous: RaceResult,
+  remark: Text = "",
+}
+
+pub Entry is Sortable {
+  series as :descending
+  previous as :descending
+  skip remark
+}
+
+pub type BoatName = Text where 1 <= it.size <= 40
+pub type SailNumber = distinct u32
+
 // No bytes can crash the decoder of results.
 pub fn decode_result(key: [u8]) -> RaceResult {
   claim never panics
 
   decode<RaceResult>(key)
+}
+
+// Nor can they crash or hang either way of decoding, with any type of field in either order.
+pub fn any_bytes_are_safe_to_decode(bytes: [u8]) {
+  claim never panics
+  claim terminates
+
+  decode_both_ways<RaceResult>(bytes)
+  decode_both_ways<Row>(bytes)
+  decode_both_ways<Entry>(bytes)
+  decode_both_ways<EveryField>(bytes)
+  decode_both_ways<Descending<EveryField>>(bytes)
+}
+
+fn decode_both_ways<T: Sortable + Owned>(bytes: [u8]) {
+  _ = decode<T>(bytes) catch _ {}
+  _ = decode_first<T>(bytes) catch _ {}
+}
+
+// The laws below are about calls that return, and encoding always does.
+pub fn any_value_is_safe_to_encode(
+  boat: RaceResult,
+  fields: Descending<EveryField>,
+  edit out: List<u8>,
+) {
+  claim never panics
+  claim terminates
+
+  append(edit out, boat)
+  append(edit out, fields)
+  _ = encode(boat)
+  _ = encode(fields)
+}
+
+// Bytes that no value could have produced are refused.
+pub fn only_keys_are_accepted(bytes: [u8]) -> Bool {
+  claim result
+
+  accepts_only_keys<RaceResult>(bytes)
+    and accepts_only_keys<Row>(bytes)
+    and accepts_only_keys<Entry>(bytes)
+    and accepts_only_keys<EveryField>(bytes)
+    and accepts_only_keys<Descending<EveryField>>(bytes)
+}
+
+// True if whatever is decoded from these bytes encodes back to the bytes that it came from.
+fn accepts_only_keys<T: Sortable + Owned>(bytes: [u8]) -> Bool {
+  is_whole_key = (encode(decode<T>(bytes)) == bytes) catch _ { true }
+  (first, size) = decode_first<T>(bytes) catch _ { return is_whole_key }
+  is_whole_key and encode(first) == bytes[..size]
 }
 
 // The race officer's rule, in the spec's words.
@@ -51,12 +129,6 @@ pub fn result_survives_in_a_buffer(earlier: [u8], boat: RaceResult, later: [u8])
   buffer.starts_with(earlier) and decoded == boat and buffer[earlier.size + size..] == later
 }
 
-pub fn accepted_result_is_a_key(bytes: [u8]) -> Bool {
-  claim result
-
-  accepts_only_keys<RaceResult>(bytes)
-}
-
 // A descending record reverses each of its fields, even one that's already descending.
 pub fn descending_results_are_ranked_in_reverse(a: RaceResult, b: RaceResult) -> Bool {
   claim result
@@ -67,9 +139,6 @@ pub fn descending_results_are_ranked_in_reverse(a: RaceResult, b: RaceResult) ->
   proof scheme.same_size_comes_first(laps_a, laps_b, time_a, time_b)
   (encode(Descending(a)) < encode(Descending(b))) == ranks_before(b, a)
 }
-
-// A tuple that has the spec's hard cases: a descending string, zero bytes and a signed number.
-pub type Row = (Descending<Text>, List<u8>, Int)
 
 pub fn rows_sort_field_by_field(a: Row, b: Row) -> Bool {
   claim result
@@ -97,12 +166,6 @@ pub fn row_survives(row: Row) -> Bool {
   prove decoded.1 == row.1
   prove decoded.2 == row.2
   decoded == row
-}
-
-pub fn accepted_row_is_a_key(bytes: [u8]) -> Bool {
-  claim result
-
-  accepts_only_keys<Row>(bytes)
 }
 
 // A borrowed string has the key of an owned one.
@@ -184,40 +247,4 @@ pub fn byte_lists_sort_and_survive(a: List<u8>, b: List<u8>) -> Bool {
 
   proof scheme.strings_keep_their_order(a, b)
   keeps_order(a, b) and survives(a)
-}
-
-// Stands for a caller's record, at which the claims in regatta_keys.stet have to be provable too.
-pub data Entry {
-  series: Text,
-  race: u16,
-  result: RaceResult,
-  boat: BoatName,
-  sail: SailNumber,
-  crew: (Text, Descending<Text>),
-  tag: List<u8>,
-  penalty: i8,
-  previous: RaceResult,
-  remark: Text = "",
-}
-
-pub Entry is Sortable {
-  series as :descending
-  previous as :descending
-  skip remark
-}
-
-pub type BoatName = Text where 1 <= it.size <= 40
-pub type SailNumber = distinct u32
-
-pub fn accepted_entry_is_a_key(bytes: [u8]) -> Bool {
-  claim result
-
-  accepts_only_keys<Entry>(bytes)
-}
-
-// True if whatever is decoded from these bytes encodes back to the bytes that it came from.
-fn accepts_only_keys<T: Sortable + Owned>(bytes: [u8]) -> Bool {
-  is_whole_key = (encode(decode<T>(bytes)) == bytes) catch _ { true }
-  (first, size) = decode_first<T>(bytes) catch _ { return is_whole_key }
-  is_whole_key and encode(first) == bytes[..size]
 }
