@@ -1,4 +1,4 @@
-import regatta_keys { Descending, RaceResult, decode, encode }
+import regatta_keys { Descending, RaceResult, decode, decode_first, encode }
 import ./helpers { hex }
 
 // The race officer's rule, in the spec's words.
@@ -44,4 +44,45 @@ test "no time is good enough to make up for a lap, and no lap count changes a bo
   ]
 
   for i in 1..ranking.size { expect encode(ranking[i - 1]) < encode(ranking[i]) }
+}
+
+// The next test's work grows with the square of this. It's enough for both ways of reading a text.
+type Class = Text where it.size <= 40
+
+test "a damaged result is refused, or is exactly the key of another" (class: Class, laps: Int) {
+  key = encode(RaceResult { class, laps, corrected_ms: 3_120_000 })
+  for at in 0..key.size {
+    expect decode<RaceResult>(key[..at]) fails :truncated(_)
+    expect_refused_or_exact(key[..at] + key[at + 1..])
+    for byte in [u8(0x00), 0x01, 0x02, 0x80, 0xc3, 0xff] {
+      expect_refused_or_exact(key[..at] + [byte] + key[at + 1..])
+      expect_refused_or_exact(key[..at] + [byte] + key[at..])
+    }
+  }
+}
+
+fn expect_refused_or_exact(bytes: [u8]) {
+  (other, size) = decode_first<RaceResult>(bytes) catch problem {
+    expect decode<RaceResult>(bytes) fails refusal and refusal == problem
+    return
+  }
+
+  expect encode(other) == bytes[..size]
+  if size == bytes.size {
+    expect decode<RaceResult>(bytes) == other
+  } else {
+    expect decode<RaceResult>(bytes) fails :trailing_bytes(at) and at == size
+  }
+}
+
+test "a damaged result's refusal says what's wrong, and where" {
+  numbers = hex("7f ff ff ff ff ff ff fc  80 00 00 00 00 00 01 02")
+  expect decode<RaceResult>(hex("4a 37 30")) fails :truncated(0)
+  expect decode<RaceResult>(hex("4a 37 30 00") + numbers[..7]) fails :truncated(4)
+  expect decode<RaceResult>(hex("4a 37 30 00") + numbers[..15]) fails :truncated(12)
+  expect decode<RaceResult>(hex("4a 01 30 00") + numbers) fails :bad_escape(1)
+  expect decode<RaceResult>(hex("4a 00 30 00") + numbers) fails :trailing_bytes(18)
+
+  // Masking this byte would turn it back into the 7 of "J70".
+  expect decode<RaceResult>(hex("4a b7 30 00") + numbers) fails :not_utf8(0)
 }
