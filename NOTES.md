@@ -3,11 +3,12 @@
 ## Open questions about the spec
 - **What unit is a corrected time in?** The spec doesn't say. `RaceResult` uses whole milliseconds, and leaves the handicap sum and its rounding to the caller.
 - **How do classes sort?** By the bytes of their names, so "ILCA 10" comes before "ILCA 4", and "Zephyr" before "aero". A caller who wants another order can use a number for the class.
+- **Should a record be allowed to `skip` a field?** The spec says that decoding returns exactly the tuple that went in, and leaves it to us how callers describe their fields. It's allowed, and such a field counts as outside the tuple. The risk is that a store which is keyed by such records keeps only one of two that differ just there.
 
 ## Rules that must always hold
-1. Sorting my keys by their bytes puts them in the same order as comparing their tuples field by field, even with negative numbers, zero bytes, or a descending string that's a prefix of another.
+1. Sorting my keys by their bytes puts them in the same order as comparing their tuples field by field, even with negative numbers, zero bytes, or a descending string that's a prefix of another. A field that I mark `skip` isn't part of the tuple, so two records that differ only there have one key.
 2. Boats are ranked by class, then by most laps, then by lowest corrected time.
-3. Decoding a key gives me exactly the tuple that I put in.
+3. Decoding a key gives me exactly the tuple that I put in. A field that I mark `skip` comes back as its default, and if that breaks the record's `where`, the key is refused.
 4. Bytes that no tuple could have produced are refused, and never crash my program.
 5. Appending a key leaves what's already in my buffer alone, and allocates nothing for a field.
 6. A few million results encode and decode in a second or two.

@@ -59,6 +59,27 @@ test "private fields and distinct types can be in a key" {
   expect decode<Entry>(hex("fe fd 02")) == entry
 }
 
+data Boat { heat: Small, remark: Text = "no remark", points: Small }
+
+Boat is Sortable {
+  points as :descending
+  skip remark
+}
+
+test "a skipped field has no say in a key, and is decoded as its default" (boat: Boat) {
+  expect encode(boat) == encode((boat.heat, Descending(boat.points)))
+  expect encode(boat) == encode(Boat { ..boat, remark: boat.remark + "!" })
+  expect decode<Boat>(encode(boat)) == Boat { ..boat, remark: "no remark" }
+}
+
+data Laps { sailed: u8, planned: u8 = 3 } where sailed <= planned
+Laps is Sortable { skip planned }
+
+test "a key is refused if a skipped field's default would break its record's rule" {
+  expect decode<Laps>(encode(Laps { sailed: 3, planned: 9 })) == Laps { sailed: 3, planned: 3 }
+  expect decode<Laps>(encode(Laps { sailed: 4, planned: 9 })) fails :broken_rule(0)
+}
+
 type Row = (Descending<Text>, List<u8>, Int)
 
 test "keys that share a buffer are read back one by one" (rows: List<Row>) {
