@@ -1,4 +1,4 @@
-import regatta_keys { Descending, append, encode }
+import regatta_keys { Descending, RaceResult, append, encode }
 import sim
 
 test "a key with no escapes takes one allocation, of its size rounded up to 16" {
@@ -13,4 +13,14 @@ test "appending allocates nothing if the key just fits" {
   var buffer = List<u8>()
   buffer.reserve_exact(encode(value).size)
   expect sim.bytes_allocated(() => append(edit buffer, value)) == 0
+}
+
+test "appending allocates nothing for a result or for bytes, however many blocks they take" {
+  class = each("a", "å", "\u{0}", "a\u{1}").repeat(each(0, 31, 64, 200))
+  result = RaceResult { class, laps: 3, corrected_ms: 258 }
+  reversed = Descending(copy class.bytes)
+  var buffer: List<u8> = [7]
+  buffer.reserve_exact(encode((result, reversed)).size)
+  expect sim.bytes_allocated(() => append(edit buffer, result)) == 0
+  expect sim.bytes_allocated(() => append(edit buffer, reversed)) == 0
 }
