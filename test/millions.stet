@@ -1,4 +1,5 @@
-// Times encoding and decoding invented results, and checks the answers.
+// Times encoding and decoding invented results, and checks the answers. Its argument, if it has
+// one, is how many milliseconds they may take. speed.sh gives that to an optimized build.
 import random
 import regatta_keys { RaceResult, append, decode }
 
@@ -49,9 +50,8 @@ fn check_ranking(results: [RaceResult], keys: Keys) {
   }
 }
 
-fn main() {
-  results = invented_results()
-
+// Returns how long encoding and decoding took together.
+fn timed_round_trip(results: [RaceResult]) -> Duration {
   start = Clock.monotonic()
   keys = encode_all(results)
   encoded_at = Clock.monotonic()
@@ -64,4 +64,22 @@ fn main() {
   Console.print("{count} results in {keys.buffer.size} bytes")
   Console.print("encoded in {(encoded_at - start).ms()} ms")
   Console.print("decoded in {(decoded_at - encoded_at).ms()} ms")
+  decoded_at - start
+}
+
+fn main() -> u8 {
+  results = invented_results()
+  [limit_ms] = Env.args() else {
+    _ = timed_round_trip(results)
+    return 0
+  }
+
+  // A busy machine can spoil a round, but slow code spoils them all.
+  limit = Duration.from_ms(limit_ms.to_int() else panic("the limit is a number"))
+  for _ in 0..3 {
+    if timed_round_trip(results) <= limit { return 0 }
+  }
+
+  Log.line("every round took over {limit}")
+  1
 }
