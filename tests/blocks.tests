@@ -1,15 +1,9 @@
 // Compares each way of reading a string with the plain version, including why it's refused. Which
 // way is taken depends on the string's length, on its bytes, and on how much input follows it.
-import regatta_keys { Descending, Malformed, Sortable, decode_first, encode }
+import regatta_keys { Descending, Sortable, decode_first, encode }
 import sim
 import ./helpers { hex }
-import ./plain
-
-type Outcome<T> = decoded((T, Size)) | refused(Malformed)
-
-fn outcome<T: Owned>(decode: fn() -> (T, Size) fails Malformed) -> Outcome<T> {
-  :decoded(decode() catch problem { return :refused(problem) })
-}
+import ./plain { Outcome, outcome }
 
 fn expect_outcome<T: Sortable + Owned + Equal + Copy>(bytes: [u8], expected: Outcome<T>) {
   expect outcome(() => decode_first<T>(bytes)) == expected
