@@ -66,7 +66,7 @@ pub inline fn put_integer(edit out: List<u8>, bits: u64, width: Width, order: Or
 
   spec field = scheme.integer_field(bits % pow256(width), width, order)
   prove big_endian(bytes[..width]) == stored % pow256(width) by { cases width }
-  prove big_endian(field) == stored % pow256(width) by { cases width }
+  proof scheme.inverting_counts_down(bits, width)
   proof big_endian_order(bytes[..width], field)
   out.extend(bytes[..width])  // This is one store, where `put_be64` makes two.
 }
@@ -108,8 +108,6 @@ pub inline fn put_string(edit out: List<u8>, string: [u8], order: Order) {
   if string.size < block_size {
     block = padded(string)
     if special_bits(block).trailing_zeros() == string.size {
-      proof scheme.ordinary_bytes(string, oriented(block, order)[..string.size], order)
-
       // The first byte of padding is the terminator.
       out.extend(oriented(block, order)[..string.size + 1])
       return
@@ -135,7 +133,6 @@ simd fn put_any_string(edit out: List<u8>, string: [u8], order: Order) {
       put_escaped(edit out, rest[..size], order)
     }
 
-    proof scheme.escaped_join(rest[..size], rest[size..], order)
     rest = rest[size..]
   }
 
@@ -153,6 +150,7 @@ inline fn put_escaped(edit out: List<u8>, bytes: [u8], order: Order) {
   for at, byte in bytes {
     invariant size <= 2 * at and escaped[..size] == scheme.escaped(bytes[..at], order)
 
+    proof scheme.one_more_byte(bytes, at, order)
     extra = Int(byte <= escape)
     escaped[size] = escape ^ mask
     escaped[size + extra] = u8(byte + extra) ^ mask
@@ -195,7 +193,7 @@ pub inline fn Reader.integer(edit self, width: Width, order: Order) -> u64 fails
   spec bytes = @input[@at..@at + width]
   spec field = scheme.integer_field((stored ^ order.mask()) % pow256(width), width, order)
   prove big_endian(bytes) == stored by { cases width }
-  prove big_endian(field) == stored by { cases width }
+  proof scheme.inverting_counts_down(stored, width)
   proof big_endian_order(bytes, field)
   @at += width
   stored ^ order.mask()
@@ -258,20 +256,20 @@ simd fn Reader.any_string(edit self, order: Order) -> List<u8> fails Malformed {
 
   var string = List<u8>(), at = @at, is_after_escape = false
   loop {
-    invariant @at <= at <= @input.size
     invariant @input[@at..at] == scheme.partly_escaped(string, is_after_escape, order)
 
     block = @block(at, order)
     size = min(masks.bitmask_x64(k => block[k] == terminator).trailing_zeros(), @input.size - at)
     if special_bits(block).trailing_zeros() >= size and not is_after_escape {
       proof scheme.ordinary_bytes(block[..size], @input[at..at + size], order)
-      proof scheme.escaped_join(string, block[..size], order)
       string.extend(block[..size])
     } else {
       // As in `put_escaped`, this stores every byte, and overwrites those that are escapes.
       var unescaped = [u8(0); block_size], count = 0
       for k in 0..size {
         invariant 0 <= count <= k
+
+        // The input so far spells what's been kept, and perhaps half of an escape.
         invariant @input[@at..at + k]
           == scheme.partly_escaped(string + unescaped[..count], is_after_escape, order)
 

@@ -101,7 +101,6 @@ pub fn results_are_ranked(a: RaceResult, b: RaceResult) -> Bool {
   spec (laps_a, laps_b) = (a.laps.key(:descending), b.laps.key(:descending))
   spec (time_a, time_b) = (a.corrected_ms.key(:ascending), b.corrected_ms.key(:ascending))
   proof scheme.string_comes_first(a.class, b.class, laps_a + time_a, laps_b + time_b, :ascending)
-  proof scheme.same_size_comes_first(laps_a, laps_b, time_a, time_b)
   (encode(a) < encode(b)) == ranks_before(a, b)
 }
 
@@ -136,7 +135,6 @@ pub fn descending_results_are_ranked_in_reverse(a: RaceResult, b: RaceResult) ->
   spec (laps_a, laps_b) = (a.laps.key(:ascending), b.laps.key(:ascending))
   spec (time_a, time_b) = (a.corrected_ms.key(:descending), b.corrected_ms.key(:descending))
   proof scheme.string_comes_first(a.class, b.class, laps_a + time_a, laps_b + time_b, :descending)
-  proof scheme.same_size_comes_first(laps_a, laps_b, time_a, time_b)
   (encode(Descending(a)) < encode(Descending(b))) == ranks_before(b, a)
 }
 
@@ -242,9 +240,15 @@ pub fn texts_sort_and_survive(a: Text, b: Text) -> Bool {
   keeps_order(a, b) and survives(a)
 }
 
-pub fn byte_lists_sort_and_survive(a: List<u8>, b: List<u8>) -> Bool {
-  claim succeeds and result
+pub fn byte_lists_sort(a: List<u8>, b: List<u8>) -> Bool {
+  claim result
 
   proof scheme.strings_keep_their_order(a, b)
-  keeps_order(a, b) and survives(a)
+  keeps_order(a, b)
+}
+
+pub fn byte_lists_survive(bytes: List<u8>) -> Bool {
+  claim succeeds and result
+
+  survives(bytes)
 }

@@ -1,4 +1,4 @@
-// The format of a string field, stated plainly, and the proof that it keeps strings in order.
+// The format of each kind of field, stated plainly, and the proofs that it keeps values in order.
 import ./fields { Order, Width }
 
 // An integer's rank is how many values of its type are below it.
@@ -40,6 +40,13 @@ pub proof fn integers_keep_their_order(a: Int, b: Int, width: Width, order: Orde
   claim (integer_field(a, width, order) == integer_field(b, width, order)) == (a == b)
 
   big_endian_order(integer_field(a, width, order), integer_field(b, width, order))
+}
+
+// Inverting a number's bits gives the rank that it has from the top.
+pub proof fn inverting_counts_down(bits: u64, width: Width) {
+  claim (bits ^ u64.max_value()) % pow256(width) == pow256(width) - 1 - bits % pow256(width) by {
+    cases width
+  }
 }
 
 // Two different strings decide the order of their keys, whatever fields follow them.
@@ -88,24 +95,11 @@ pub proof fn string_comes_first(a: [u8], b: [u8], after_a: [u8], after_b: [u8], 
   claim (string_field(a, order) + after_a).less(string_field(b, order) + after_b)
     == if a == b { after_a.less(after_b) } else { a.less(b) == (order is :ascending) }
 
+  // Whichever string is less, it decides.
   if a.less(b) {
     strings_decide_the_order(a, b, after_a, after_b, order)
   } else if b.less(a) {
     strings_decide_the_order(b, a, after_b, after_a, order)
-  } else {
-    same_size_comes_first(string_field(a, order), string_field(b, order), after_a, after_b)
-  }
-}
-
-// The same goes for two fields of one size, such as integers.
-pub proof fn same_size_comes_first(a: [u8], b: [u8], after_a: [u8], after_b: [u8]) {
-  require a.size == b.size
-  claim (a + after_a).less(b + after_b) == if a == b { after_a.less(after_b) } else { a.less(b) }
-
-  if a == b {
-    less_past(a + after_a, b + after_b, a.size)
-  } else {
-    less_before(a + after_a, b + after_b, a.size)
   }
 }
 
@@ -118,8 +112,10 @@ proof fn first_byte_comes_first(string: [u8], order: Order) {
     }
 }
 
-pub proof fn escaped_join(a: [u8], b: [u8], order: Order) {
-  claim escaped(a + b, order) == escaped(a, order) + escaped(b, order)
+pub proof fn one_more_byte(bytes: [u8], at: Int, order: Order) {
+  require 0 <= at < bytes.size
+  claim escaped(bytes[..at + 1], order)
+    == escaped(bytes[..at], order) + escaped_byte(bytes[at], order)
 }
 
 // Bytes that need no escape are stored one for one.
@@ -136,7 +132,6 @@ proof fn only_one_field_fits(a: [u8], b: [u8], bytes: [u8], order: Order) {
 
   spec after_a = bytes[string_field(a, order).size..]
   spec after_b = bytes[string_field(b, order).size..]
-  prove string_field(a, order) + after_a == string_field(b, order) + after_b
   if a.less(b) { strings_decide_the_order(a, b, after_a, after_b, order) }
   if b.less(a) { strings_decide_the_order(b, a, after_b, after_a, order) }
 }
@@ -159,8 +154,6 @@ pub spec fn starts_with_field(bytes: [u8], order: Order) -> Bool {
 pub proof fn fields_are_recognized(bytes: [u8], order: Order) {
   claim every a: List<u8> {
     if bytes.starts_with(string_field(a, order)) { starts_with_field(bytes, order) }
-  } by {
-    field_is_recognized(a, bytes, order)
   }
 
   claim every a: List<u8> {
@@ -172,15 +165,6 @@ pub proof fn fields_are_recognized(bytes: [u8], order: Order) {
   } by {
     only_one_field_fits(a, b, bytes, order)
   }
-}
-
-proof fn field_is_recognized(string: [u8], bytes: [u8], order: Order) {
-  require bytes.starts_with(string_field(string, order))
-  claim starts_with_field(bytes, order)
-
-  spec rest = bytes[escaped(string, order).size..]
-  prove bytes == escaped(string, order) + rest
-  is_field_after(string, rest, order)
 }
 
 proof fn is_field_after(string: [u8], rest: [u8], order: Order) {
@@ -231,6 +215,5 @@ pub proof fn next_byte(
   }
 
   spec end = at - Int(is_after_escape)
-  prove input[start..] == escaped(string, order) + input[end..]
   is_field_after(string, input[end..], order)
 }
