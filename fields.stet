@@ -65,7 +65,7 @@ pub inline fn put_integer(edit out: List<u8>, bits: u64, width: Width, order: Or
   }
 
   spec field = scheme.integer_field(bits % pow256(width), width, order)
-  prove big_endian(bytes[..width]) == stored % pow256(width) by { cases width }
+  prove big_endian(bytes[..width]) == stored % pow256(width)
   proof scheme.inverting_counts_down(bits, width)
   proof big_endian_order(bytes[..width], field)
   out.extend(bytes[..width])  // This is one store, where `put_be64` makes two.
@@ -192,7 +192,7 @@ pub inline fn Reader.integer(edit self, width: Width, order: Order) -> u64 fails
 
   spec bytes = @input[@at..@at + width]
   spec field = scheme.integer_field((stored ^ order.mask()) % pow256(width), width, order)
-  prove big_endian(bytes) == stored by { cases width }
+  prove big_endian(bytes) == stored
   proof scheme.inverting_counts_down(stored, width)
   proof big_endian_order(bytes, field)
   @at += width
@@ -267,8 +267,6 @@ simd fn Reader.any_string(edit self, order: Order) -> List<u8> fails Malformed {
       // As in `put_escaped`, this stores every byte, and overwrites those that are escapes.
       var unescaped = [u8(0); block_size], count = 0
       for k in 0..size {
-        invariant 0 <= count <= k
-
         // The input so far spells what's been kept, and perhaps half of an escape.
         invariant @input[@at..at + k]
           == scheme.partly_escaped(string + unescaped[..count], is_after_escape, order)
