@@ -8,7 +8,7 @@ pub type Row = (Descending<Text>, List<u8>, Int)
 
 pub type EveryField = (Text, List<u8>, Int, i32, i16, i8, u64, u32, u16, u8)
 
-// Stands for a caller's record, at which the claims in regatta_keys.stet have to be provable too.
+// Stands for a caller's record, with nested, refined, distinct and skipped fields.
 pub data Entry {
   series: Text,
   race: u16,
@@ -68,6 +68,30 @@ pub fn any_value_is_safe_to_encode(
   append(edit out, fields)
   _ = encode(boat)
   _ = encode(fields)
+}
+
+// `encode` gives just the key that the format describes, and `append` adds it to what was there.
+pub fn keys_are_in_the_format(
+  earlier: [u8],
+  text: Text,
+  bytes: List<u8>,
+  entry: Entry,
+  fields: EveryField,
+) {
+  _ = write_both_ways(earlier, text)
+  _ = write_both_ways(earlier, bytes)
+  _ = write_both_ways(earlier, entry)
+  _ = write_both_ways(earlier, fields)
+  _ = write_both_ways(earlier, Descending(fields))
+}
+
+fn write_both_ways<T: Sortable>(earlier: [u8], value: T) -> (List<u8>, List<u8>) {
+  claim result.0 == value.key(:ascending)
+  claim result.1 == earlier + value.key(:ascending)
+
+  var buffer = copy earlier
+  append(edit buffer, value)
+  (encode(value), buffer)
 }
 
 // Bytes that no value could have produced are refused.
@@ -159,7 +183,13 @@ pub fn rows_sort_field_by_field(a: Row, b: Row) -> Bool {
 pub fn row_survives(row: Row) -> Bool {
   claim succeeds and result
 
-  decoded = decode<Row>(encode(row))
+  key = encode(row)
+
+  // Saying where each field is keeps this quick to prove.
+  spec (first, second) = (row.0.value.key(:descending), row.1.key(:ascending))
+  prove key == first + second + row.2.key(:ascending)
+  prove key.starts_with(first) and key[first.size..].starts_with(second)
+  decoded = decode<Row>(key)
   prove decoded.0.value == row.0.value
   prove decoded.1 == row.1
   prove decoded.2 == row.2

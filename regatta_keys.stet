@@ -31,14 +31,11 @@ pub trait Sortable reads, builds {
   // The value's key, as README.md describes it. Only proofs use this.
   internal spec key(self, order: Order) -> [u8]
 
+  // Claims about these go on the functions that give them. A claim here would have to be proved
+  // again by every caller's release, for the caller's own types, and that can fail. So `append` and
+  // the other calls have theirs in proved.stet, for particular types.
   internal write(self, edit out: List<u8>, order: Order)
-    claim out == old out + @key(order)
-
-  // That every value reads back is claimed in proved.stet, type by type. A caller's release may
-  // have to prove the claims here for its own types, and that one is false if a field is marked
-  // `skip`, and too slow for a wide record.
   internal read(edit reader: Reader, order: Order) -> Self fails Malformed
-    claim if succeeds { reader.is_past(result.key(order), old reader) }
 
   else "A key's field can be an integer, a string, or a record or a tuple of those."
 }
@@ -57,15 +54,11 @@ pub fn Descending.new(take value: T) -> Descending<T> { Descending { value } }
 
 // Appends the key of a value to `out`. It allocates only if `out` has to grow.
 pub fn append<T: Sortable>(edit out: List<u8>, value: T) {
-  claim out == old out + value.key(:ascending)
-
   vectorized_if(T.key_has_string(), () => value.write(edit out, :ascending))
 }
 
 // Returns the key of a value in a list of its own. For many keys, `append` is faster.
 pub fn encode<T: Sortable>(value: T) -> List<u8> {
-  claim result == value.key(:ascending)
-
   vectorized_if(T.key_has_string(), () => {
     var key = List<u8>()
     key.reserve(value.unescaped_key_size())
@@ -76,8 +69,6 @@ pub fn encode<T: Sortable>(value: T) -> List<u8> {
 
 // Returns the value whose key this is, or fails if no T has this key.
 pub fn decode<T: Sortable + Owned>(key: [u8]) -> T fails Malformed {
-  claim if succeeds { key == result.key(:ascending) }
-
   vectorized_if(T.key_has_string(), () => {
     var reader = Reader(key)
     value = T.read(edit reader, :ascending)
@@ -88,10 +79,6 @@ pub fn decode<T: Sortable + Owned>(key: [u8]) -> T fails Malformed {
 
 // Decodes the key at the start of some bytes, and returns its value and how many bytes it took.
 pub fn decode_first<T: Sortable + Owned>(bytes: [u8]) -> (T, Size) fails Malformed {
-  claim if succeeds {
-    result.1 <= bytes.size and bytes[..result.1] == result.0.key(:ascending)
-  }
-
   bytes.prefetch(1024)  // The caller is likely to go on to the keys that follow.
   vectorized_if(T.key_has_string(), () => {
     var reader = Reader(bytes)
@@ -132,12 +119,16 @@ every record of Sortable is Sortable {
   }
 
   inline fn write(self, edit out: List<u8>, order: Order) {
+    claim out == old out + @key(order)
+
     for part in Self {
       self[part].write(edit out, order.nested(part.note else :ascending))
     }
   }
 
   inline fn read(edit reader: Reader, order: Order) -> Self {
+    claim if succeeds { reader.is_past(result.key(order), old reader) }
+
     start = reader.at
     Self {
       for part<F> => F.read(edit reader, order.nested(part.note else :ascending))
@@ -168,10 +159,14 @@ every wrapper of Sortable is Sortable {
   }
 
   inline fn write(self, edit out: List<u8>, order: Order) {
+    claim out == old out + @key(order)
+
     for part in Self { self[part].write(edit out, order) }
   }
 
   inline fn read(edit reader: Reader, order: Order) -> Self {
+    claim if succeeds { reader.is_past(result.key(order), old reader) }
+
     start = reader.at
     Self { for _<F> => F.read(edit reader, order) } catch Unmet(_) {
       fail Malformed.broken_rule(start)
@@ -185,10 +180,16 @@ Text is Sortable {
   spec fn key(self, order: Order) -> [u8] { scheme.string_field(self, order) }
 
   inline fn write(self, edit out: List<u8>, order: Order) {
+    claim out == old out + @key(order)
+
     fields.put_string(edit out, self, order)
   }
 
-  inline fn read(edit reader: Reader, order: Order) -> Text { reader.text(order) }
+  inline fn read(edit reader: Reader, order: Order) -> Text {
+    claim if succeeds { reader.is_past(result.key(order), old reader) }
+
+    reader.text(order)
+  }
 }
 
 List<T: Byte> is Sortable {
@@ -197,10 +198,13 @@ List<T: Byte> is Sortable {
   spec fn key(self, order: Order) -> [u8] { scheme.string_field(T.as_bytes(self), order) }
 
   inline fn write(self, edit out: List<u8>, order: Order) {
+    claim out == old out + @key(order)
+
     fields.put_string(edit out, T.as_bytes(self), order)
   }
 
   inline fn read(edit reader: Reader, order: Order) -> List<T> {
+    claim if succeeds { reader.is_past(result.key(order), old reader) }
     claim every string: List<u8> {
       if (old reader).is_before(scheme.string_field(string, order)) {
         succeeds and T.as_bytes(result) == string
@@ -220,6 +224,8 @@ Str is Sortable {
   spec fn key(self, order: Order) -> [u8] { scheme.string_field(self, order) }
 
   inline fn write(self, edit out: List<u8>, order: Order) {
+    claim out == old out + @key(order)
+
     fields.put_string(edit out, self, order)
   }
 
@@ -232,6 +238,8 @@ Slice<T: Byte> is Sortable {
   spec fn key(self, order: Order) -> [u8] { scheme.string_field(T.as_bytes(self), order) }
 
   inline fn write(self, edit out: List<u8>, order: Order) {
+    claim out == old out + @key(order)
+
     fields.put_string(edit out, T.as_bytes(self), order)
   }
 
@@ -259,10 +267,14 @@ Int is Sortable {
   spec fn key(self, order: Order) -> [u8] { scheme.integer_field(self + (1 << 63), 8, order) }
 
   inline fn write(self, edit out: List<u8>, order: Order) {
+    claim out == old out + @key(order)
+
     fields.put_integer(edit out, u64.wrap(self) ^ (1 << 63), 8, order)
   }
 
   inline fn read(edit reader: Reader, order: Order) -> Int {
+    claim if succeeds { reader.is_past(result.key(order), old reader) }
+
     Int.wrap(reader.integer(8, order) ^ (1 << 63))
   }
 }
@@ -272,10 +284,14 @@ i32 is Sortable {
   spec fn key(self, order: Order) -> [u8] { scheme.integer_field(self + (1 << 31), 4, order) }
 
   inline fn write(self, edit out: List<u8>, order: Order) {
+    claim out == old out + @key(order)
+
     fields.put_integer(edit out, u64.wrap(self) ^ (1 << 31), 4, order)
   }
 
   inline fn read(edit reader: Reader, order: Order) -> i32 {
+    claim if succeeds { reader.is_past(result.key(order), old reader) }
+
     i32.wrap(reader.integer(4, order) ^ (1 << 31))
   }
 }
@@ -285,10 +301,14 @@ i16 is Sortable {
   spec fn key(self, order: Order) -> [u8] { scheme.integer_field(self + (1 << 15), 2, order) }
 
   inline fn write(self, edit out: List<u8>, order: Order) {
+    claim out == old out + @key(order)
+
     fields.put_integer(edit out, u64.wrap(self) ^ (1 << 15), 2, order)
   }
 
   inline fn read(edit reader: Reader, order: Order) -> i16 {
+    claim if succeeds { reader.is_past(result.key(order), old reader) }
+
     i16.wrap(reader.integer(2, order) ^ (1 << 15))
   }
 }
@@ -298,10 +318,14 @@ i8 is Sortable {
   spec fn key(self, order: Order) -> [u8] { scheme.integer_field(self + (1 << 7), 1, order) }
 
   inline fn write(self, edit out: List<u8>, order: Order) {
+    claim out == old out + @key(order)
+
     fields.put_integer(edit out, u64.wrap(self) ^ (1 << 7), 1, order)
   }
 
   inline fn read(edit reader: Reader, order: Order) -> i8 {
+    claim if succeeds { reader.is_past(result.key(order), old reader) }
+
     i8.wrap(reader.integer(1, order) ^ (1 << 7))
   }
 }
@@ -313,10 +337,16 @@ u64 is Sortable {
   spec fn key(self, order: Order) -> [u8] { scheme.integer_field(self, 8, order) }
 
   inline fn write(self, edit out: List<u8>, order: Order) {
+    claim out == old out + @key(order)
+
     fields.put_integer(edit out, self, 8, order)
   }
 
-  inline fn read(edit reader: Reader, order: Order) -> u64 { reader.integer(8, order) }
+  inline fn read(edit reader: Reader, order: Order) -> u64 {
+    claim if succeeds { reader.is_past(result.key(order), old reader) }
+
+    reader.integer(8, order)
+  }
 }
 
 u32 is Sortable {
@@ -324,10 +354,16 @@ u32 is Sortable {
   spec fn key(self, order: Order) -> [u8] { scheme.integer_field(self, 4, order) }
 
   inline fn write(self, edit out: List<u8>, order: Order) {
+    claim out == old out + @key(order)
+
     fields.put_integer(edit out, self, 4, order)
   }
 
-  inline fn read(edit reader: Reader, order: Order) -> u32 { u32.wrap(reader.integer(4, order)) }
+  inline fn read(edit reader: Reader, order: Order) -> u32 {
+    claim if succeeds { reader.is_past(result.key(order), old reader) }
+
+    u32.wrap(reader.integer(4, order))
+  }
 }
 
 u16 is Sortable {
@@ -335,10 +371,16 @@ u16 is Sortable {
   spec fn key(self, order: Order) -> [u8] { scheme.integer_field(self, 2, order) }
 
   inline fn write(self, edit out: List<u8>, order: Order) {
+    claim out == old out + @key(order)
+
     fields.put_integer(edit out, self, 2, order)
   }
 
-  inline fn read(edit reader: Reader, order: Order) -> u16 { u16.wrap(reader.integer(2, order)) }
+  inline fn read(edit reader: Reader, order: Order) -> u16 {
+    claim if succeeds { reader.is_past(result.key(order), old reader) }
+
+    u16.wrap(reader.integer(2, order))
+  }
 }
 
 u8 is Sortable {
@@ -346,8 +388,14 @@ u8 is Sortable {
   spec fn key(self, order: Order) -> [u8] { scheme.integer_field(self, 1, order) }
 
   inline fn write(self, edit out: List<u8>, order: Order) {
+    claim out == old out + @key(order)
+
     fields.put_integer(edit out, self, 1, order)
   }
 
-  inline fn read(edit reader: Reader, order: Order) -> u8 { u8.wrap(reader.integer(1, order)) }
+  inline fn read(edit reader: Reader, order: Order) -> u8 {
+    claim if succeeds { reader.is_past(result.key(order), old reader) }
+
+    u8.wrap(reader.integer(1, order))
+  }
 }
