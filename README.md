@@ -85,15 +85,35 @@ That drops each value once it's been read. Keeping five million decoded results,
 
 ## What's proved, and what's tested
 
-Proved, for every input:
-- The key of a lone Int, ascending or descending, sorts as it should and decodes to the same number (proved.stet).
-- In the string format, two different strings decide the order of their keys, ascending or descending, whatever follows them (scheme.stet). That covers zero bytes and prefixes. The fast encoder writes exactly this format (fields.stet).
-- No bytes can make decoding a `RaceResult` panic, short of running out of memory (proved.stet).
+These are proved for every input, short of running out of memory. proved.stet states them about the real calls, and scheme.stet has the format that the fast code is proved to follow.
+- **Ranking.** Keys put `RaceResult`s in order by class, then by most laps, then by lowest corrected time. Two different results never share a key, and `Descending` reverses the whole ranking.
+- **A result's round trip.** It decodes to itself, whether it's alone or in a buffer with any bytes before and after it.
+- **Each type of field.** The key of any integer, Text or `List<u8>` sorts as its value does, or the other way if it's descending, and decodes to that value. A borrowed string has the key of an owned one.
+- **The hard cases together.** A `(Descending<Text>, List<u8>, Int)` sorts field by field and decodes to itself. That covers negative numbers, zero bytes, and a descending string that's a prefix of another.
+- **The format.** `encode` gives the bytes in the table above, and `append` adds just those, leaving the buffer's earlier bytes alone. That's for a lone string, a tuple with every type of field in either order, and a record that holds results and has refined, distinct and skipped fields.
+- **Refusals.** Bytes that `decode` or `decode_first` accepts encode back to themselves, and no bytes make either one panic or hang. That's for a `RaceResult`, and for the two tuples and the record above.
+- **Encoding ends.** It doesn't panic or hang for a `RaceResult`, or for a descending tuple with every type of field. The other proofs about keys are for calls that return.
 
-Only tested (tests/):
-- The order and round trip of whole tuples, records and race results, and of strings and the other integer types.
-- That exactly the bytes which some tuple produces are accepted. Strings are compared with a plain version, with the awkward bytes at every place in a block of 64, and so are the reason and offset of each refusal.
-- That appending leaves the buffer's earlier bytes alone, and allocates nothing if the key fits.
-- Five million results, for their round trip and the order of each beside the next (test/millions.stet).
+**The proofs stop at those types.** Your own record or tuple goes through the same code, but nothing is proved about it unless you write a claim.
 
-The timings were measured by hand.
+Only tested:
+- The order and round trip of other tuples and records, and of refined and distinct types, and what `skip` does (tests/tuples.tests).
+- The reason and offset of each refusal. For strings they're compared with a plain version, with the awkward bytes at every place in a block of 64.
+- That appending allocates nothing if the key fits, and that `encode` allocates once (tests/memory.tests).
+- That five million results encode and decode within two seconds in all, in the best of three rounds (test/speed.sh). The timings above were measured by hand, and a slowdown that stays within that limit fails no test.
+- That an outside program with a wide record can add this package and release (test/caller.sh).
+
+A `where` on one of your types is checked at run time, on each value that's decoded.
+
+### Which processors that covers
+
+A key with a string in it goes through vector code. That has one source, which never asks what processor it's on, and the compiler builds several versions of it. The proofs are about the source, so they hold for each version if the compiler is right. The tests in tests/ run it a lane at a time.
+
+| Version | Is its machine code tested? |
+|-|-|
+| x86-64 with AVX-512 | Yes, if the machine that runs the tests has it |
+| x86-64 with AVX2 | Yes, if that machine has AVX2, by a build with `--no-avx512` |
+| Older x86-64, and arm64 | Only if the tests are run on such a machine, which they haven't been |
+| JavaScript and Wasm | Only if you run `stet test --js` or `stet test --wasm` |
+
+test/vectors.sh compares those builds with the plain version, and test/speed.sh times them. `stet test --scripts` runs both.
