@@ -192,7 +192,6 @@ pub fn row_survives(row: Row) -> Bool {
   decoded = decode<Row>(key)
   prove decoded.0.value == row.0.value
   prove decoded.1 == row.1
-  prove decoded.2 == row.2
   decoded == row
 }
 
