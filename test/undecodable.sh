@@ -25,7 +25,23 @@ END
   fi
 }
 
+# Takes the declaration of a type T, which has to be refused alone and inside another type.
+expect_undecodable() {
+  for call in 'decode<T>' 'decode_first<(u8, Descending<T>)>' 'decode<Box<T>>'; do
+    expect_refused "$1" "$call" "$2"
+  done
+}
+
 # Reading a type that contains itself would never end.
-expect_refused 'data T { mark: u8, next: Box<T> }' 'decode<T>' 'contains itself'
+for types in \
+  'data T { mark: u8, next: Box<T> }' \
+  'data T { mark: Text, next: Frozen<T> }' \
+  'data T { legs: (u8, Descending<Box<T>>) }' \
+  'data T { out: U }
+data U { back: Box<T> }' \
+  'type T = distinct Box<T>'
+do
+  expect_undecodable "$types" 'contains itself'
+done
 
 exit $status
