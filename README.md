@@ -51,7 +51,8 @@ fn main() {
 ```
 
 - A field can be an Int, i8 to i32, u8 to u64, a Text, a `List<u8>`, or another record or tuple. A Str or a `[u8]` can be encoded, and is decoded as a Text or a `List<u8>`. Other types, such as floats and optionals, don't compile.
-- A refined or distinct type has the key of the type beneath it. Decoding refuses a value that breaks its type's `where`.
+- A refined or distinct type has the key of the type beneath it, and a Box or a Frozen has that of what it holds. Decoding refuses a value that breaks its type's `where`.
+- A type that contains itself has no keys, and decoding it doesn't compile.
 - For a record with private fields, put `may read, build` in the braces of its line.
 - A field that the line marks with `skip` isn't in the key, so two records that differ only there have one key. It's decoded as its default, and if that breaks the record's `where`, the key is refused.
 - **A key doesn't say what type it has.** Only compare keys of one type, and decode them as that type. If you change a field's type, position or order, rewrite the keys that you've stored.

@@ -11,7 +11,7 @@ pub module
 // Keys may come from outside, so every index, shift and sum has to be proved safe.
 must only panic explicitly
 
-import type_parts { Slice, Unmet }
+import type_parts { Refused, Slice, Unmet }
 import ./fields { Reader }
 import ./scheme
 
@@ -24,6 +24,9 @@ pub trait Sortable reads, builds {
   note Order
 
   internal key_has_string() -> Bool { false }
+
+  // Fails if `read` can't be trusted with this type. It only runs while a program is built.
+  internal check_decodable() fails Refused uses nothing {}
 
   // The size of the value's key, leaving out the byte that each escape adds.
   internal unescaped_key_size(self) -> Int
@@ -69,6 +72,7 @@ pub fn encode<T: Sortable>(value: T) -> List<u8> {
 
 // Returns the value whose key this is, or fails if no T has this key.
 pub fn decode<T: Sortable + Owned>(key: [u8]) -> T fails Malformed {
+  _ = must_be_decodable<T>
   vectorized_if(T.key_has_string(), () => {
     var reader = Reader(key)
     value = T.read(edit reader, :ascending)
@@ -79,12 +83,20 @@ pub fn decode<T: Sortable + Owned>(key: [u8]) -> T fails Malformed {
 
 // Decodes the key at the start of some bytes, and returns its value and how many bytes it took.
 pub fn decode_first<T: Sortable + Owned>(bytes: [u8]) -> (T, Size) fails Malformed {
+  _ = must_be_decodable<T>
   bytes.prefetch(1024)  // The caller is likely to go on to the keys that follow.
   vectorized_if(T.key_has_string(), () => {
     var reader = Reader(bytes)
     value = T.read(edit reader, :ascending)
     (value, reader.at)
   })
+}
+
+// A function that names this doesn't compile for a type that fails the check.
+const must_be_decodable<T: Sortable>: () = T.check_decodable()
+
+fn contains_itself(type_name: Str) -> Refused {
+  Refused { message: "{type_name} can't be decoded, since it contains itself." }
 }
 
 // Strings need vector instructions, so a key that has one is handled in a single `simd` function.
@@ -97,6 +109,11 @@ simd fn vectorized<R, E>(work: fn() -> R fails E) -> R fails E { work() }
 
 // The key of a tuple or a record is its fields' keys, one after another.
 every record of Sortable is Sortable {
+  fn check_decodable() {
+    if Self.facts.nests { fail contains_itself(Self.facts.name) }
+    for _<F> in Self { F.check_decodable() }
+  }
+
   inline fn key_has_string() -> Bool {
     var found = false
     for _<F> in Self { found = found or F.key_has_string() }
@@ -140,6 +157,11 @@ every record of Sortable is Sortable {
 
 // A refined or distinct type has the key of the type beneath it.
 every wrapper of Sortable is Sortable {
+  fn check_decodable() {
+    if Self.facts.nests { fail contains_itself(Self.facts.name) }
+    for _<F> in Self { F.check_decodable() }
+  }
+
   inline fn key_has_string() -> Bool {
     var found = false
     for _<F> in Self { found = found or F.key_has_string() }

@@ -59,6 +59,13 @@ test "private fields and distinct types can be in a key" {
   expect decode<Entry>(hex("fe fd 02")) == entry
 }
 
+test "a Box or a Frozen has the key of what it holds" (a: Score, b: Score) {
+  key = encode((a, Descending(b)))
+  expect encode((Box.of(a), Descending(Frozen.of(b)))) == key
+  expect decode<(Frozen<Score>, Descending<Box<Score>>)>(key)
+    == (Frozen.of(a), Descending(Box.of(b)))
+}
+
 data Boat { heat: Small, remark: Text = "no remark", points: Small }
 
 Boat is Sortable {
