@@ -44,4 +44,8 @@ do
   expect_undecodable "$types" 'contains itself'
 done
 
+# A skipped field is decoded as its default, so the key of four laps out of nine would be refused.
+expect_refused 'data T { sailed: u8, planned: u8 = 3 } where sailed <= planned
+T is Sortable { skip planned }' 'decode<T>' 'skipped field'
+
 exit $status
