@@ -44,8 +44,39 @@ do
   expect_undecodable "$types" 'contains itself'
 done
 
-# A skipped field is decoded as its default, so the key of four laps out of nine would be refused.
-expect_refused 'data T { sailed: u8, planned: u8 = 3 } where sailed <= planned
-T is Sortable { skip planned }' 'decode<T>' 'skipped field'
+# A skipped field is decoded as its default, so any rule that can see one might refuse a value's own
+# key. The rule may be the record's, or belong to a type around it.
+skipping='T is Sortable { may read, build; skip planned }'
+laps='data Laps { sailed: u8, planned: u8 = 3 }
+Laps is Sortable { skip planned }
+fn Laps.is_possible(self) -> Bool { @sailed <= @planned }'
+
+for types in \
+  "type T { sailed: u8, planned: u8 = 3 } where sailed <= planned
+$skipping" \
+  "type T { sailed: u8, planned: u8? } where sailed > 0, planned is not none
+$skipping" \
+  "type T { sailed: u8, planned: u8 = 3 }
+  claim @sailed <= @planned
+$skipping" \
+  "type T { sailed: u8, planned: u8 = 3 }
+  claim @is_possible()
+fn T.is_possible(self) -> Bool { @sailed <= @planned }
+$skipping" \
+  "type T { sailed: u8, planned: u8 = 3 }
+  claim is_possible(self)
+fn is_possible(laps: T) -> Bool { laps.sailed <= laps.planned }
+$skipping" \
+  "$laps
+type T = Laps where it.is_possible()" \
+  "$laps
+data T { laps: Laps where it.is_possible() }" \
+  "$laps
+data T { heat: u8, laps: Laps } where laps.planned > heat" \
+  "$laps
+data T { heats: (u8, Descending<Box<Laps>>) } where heats.1.value.is_possible()"
+do
+  expect_undecodable "$types" 'skipped field'
+done
 
 exit $status

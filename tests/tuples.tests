@@ -79,6 +79,15 @@ test "a skipped field has no say in a key, and is decoded as its default" (boat:
   expect decode<Boat>(encode(boat)) == Boat { ..boat, remark: "no remark" }
 }
 
+data Heat { first: Small, last: Small, last_remark: Text = "", boat: Boat } where first <= last
+Heat is Sortable { skip last_remark }
+
+test "a rule that can't see a skipped field refuses no key of a value" (heat: Heat) {
+  expect decode<Heat>(encode(heat))
+    == Heat { ..heat, last_remark: "", boat: Boat { ..heat.boat, remark: "no remark" } }
+  expect decode<Heat>(encode((i8(1), i8(0), heat.boat))) fails :broken_rule(0)
+}
+
 data Laps { sailed: u8, planned: u8 = 3 } where sailed <= planned
 Laps is Sortable { skip planned }
 
