@@ -8,7 +8,7 @@
 ## Rules that must always hold
 1. Sorting my keys by their bytes puts them in the same order as comparing their tuples field by field, even with negative numbers, zero bytes, or a descending string that's a prefix of another. A field that I mark `skip` isn't part of the tuple, so two records that differ only there have one key.
 2. Boats are ranked by class, then by most laps, then by lowest corrected time.
-3. Decoding a key gives me exactly the tuple that I put in. A field that I mark `skip` comes back as its default, and if that breaks the record's `where`, the key is refused.
+3. Decoding a key gives me exactly the tuple that I put in. A field that I mark `skip` comes back as its default. A key that I encoded is never refused: if that default could break a rule of my type, decoding it doesn't compile.
 4. Bytes that no tuple could have produced are refused, and never crash my program.
 5. Appending a key leaves what's already in my buffer alone, and allocates nothing for a field.
 6. A few million results encode and decode in a second or two.

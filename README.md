@@ -54,7 +54,7 @@ fn main() {
 - A refined or distinct type has the key of the type beneath it, and a Box or a Frozen has that of what it holds. Decoding refuses a value that breaks its type's `where`.
 - A type that contains itself has no keys, and decoding it doesn't compile.
 - For a record with private fields, put `may read, build` in the braces of its line.
-- A field that the line marks with `skip` isn't in the key, so two records that differ only there have one key. It's decoded as its default, and if that breaks the record's `where`, the key is refused.
+- A field that the line marks with `skip` isn't in the key, so two records that differ only there have one key. It's decoded as its default, which might break a `where` or a claim. So decoding a type doesn't compile if one of its rules names a skipped field or a value that holds one, or uses the whole record. You can still encode it, and decode its keys as a tuple of the other fields.
 - **A key doesn't say what type it has.** Only compare keys of one type, and decode them as that type. If you change a field's type, position or order, rewrite the keys that you've stored.
 
 Going through a record's fields uses Stet's *parts*, which are still experimental. The bytes of a key don't depend on that.

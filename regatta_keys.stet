@@ -12,6 +12,7 @@ pub module
 must only panic explicitly
 
 import type_parts { Refused, Slice, Unmet }
+import ./decodable
 import ./fields { Reader }
 import ./scheme
 
@@ -24,6 +25,9 @@ pub trait Sortable reads, builds {
   note Order
 
   internal key_has_string() -> Bool { false }
+
+  // True if the type, or one inside it, has a field that's marked `skip`.
+  internal key_skips_a_field() -> Bool uses nothing { false }
 
   // Fails if `read` can't be trusted with this type. It only runs while a program is built.
   internal check_decodable() fails Refused uses nothing {}
@@ -95,10 +99,6 @@ pub fn decode_first<T: Sortable + Owned>(bytes: [u8]) -> (T, Size) fails Malform
 // A function that names this doesn't compile for a type that fails the check.
 const must_be_decodable<T: Sortable>: () = T.check_decodable()
 
-fn contains_itself(type_name: Str) -> Refused {
-  Refused { message: "{type_name} can't be decoded, since it contains itself." }
-}
-
 // Strings need vector instructions, so a key that has one is handled in a single `simd` function.
 // A call to that is never inlined, which would double the time that a few integers take.
 inline fn vectorized_if<R, E>(is_wanted: Bool, work: fn() -> R fails E) -> R fails E {
@@ -110,8 +110,21 @@ simd fn vectorized<R, E>(work: fn() -> R fails E) -> R fails E { work() }
 // The key of a tuple or a record is its fields' keys, one after another.
 every record of Sortable is Sortable {
   fn check_decodable() {
-    if Self.facts.nests { fail contains_itself(Self.facts.name) }
-    for _<F> in Self { F.check_decodable() }
+    if Self.facts.nests { fail decodable.contains_itself(Self.facts.name) }
+
+    var whole = List<Str>(), altered = copy Self.facts.skipped
+    for part<F> in Self {
+      F.check_decodable()
+      if F.key_skips_a_field() { altered.push(part.name) } else { whole.push(part.name) }
+    }
+
+    decodable.check_rules(Self.facts.name, Self.facts.rules, whole, altered)
+  }
+
+  fn key_skips_a_field() -> Bool {
+    var found = not Self.facts.skipped.is_empty()
+    for _<F> in Self { found = found or F.key_skips_a_field() }
+    found
   }
 
   inline fn key_has_string() -> Bool {
@@ -158,8 +171,18 @@ every record of Sortable is Sortable {
 // A refined or distinct type has the key of the type beneath it.
 every wrapper of Sortable is Sortable {
   fn check_decodable() {
-    if Self.facts.nests { fail contains_itself(Self.facts.name) }
+    if Self.facts.nests { fail decodable.contains_itself(Self.facts.name) }
+
     for _<F> in Self { F.check_decodable() }
+    if Self.key_skips_a_field() {
+      decodable.check_rules(Self.facts.name, Self.facts.rules, [], ["it"])
+    }
+  }
+
+  fn key_skips_a_field() -> Bool {
+    var found = false
+    for _<F> in Self { found = found or F.key_skips_a_field() }
+    found
   }
 
   inline fn key_has_string() -> Bool {

@@ -64,6 +64,10 @@ $skipping" \
 fn T.is_possible(self) -> Bool { @sailed <= @planned }
 $skipping" \
   "type T { sailed: u8, planned: u8 = 3 }
+  claim @sailed() == @sailed
+fn T.sailed(self) -> u8 { min(@sailed, @planned) }
+$skipping" \
+  "type T { sailed: u8, planned: u8 = 3 }
   claim is_possible(self)
 fn is_possible(laps: T) -> Bool { laps.sailed <= laps.planned }
 $skipping" \

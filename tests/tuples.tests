@@ -88,12 +88,26 @@ test "a rule that can't see a skipped field refuses no key of a value" (heat: He
   expect decode<Heat>(encode((i8(1), i8(0), heat.boat))) fails :broken_rule(0)
 }
 
+type Crew { aboard: u8, berths: u8 = 2 }
+  claim @aboard > 0
+
+Crew is Sortable {
+  may read, build
+  skip berths
+}
+
+test "a claim that can't see a skipped field is tested as a key is decoded" {
+  expect decode<Crew>(encode(Crew { aboard: 5, berths: 6 })) == Crew { aboard: 5, berths: 2 }
+  expect decode<Crew>(hex("00")) fails :broken_rule(0)
+}
+
 data Laps { sailed: u8, planned: u8 = 3 } where sailed <= planned
 Laps is Sortable { skip planned }
 
-test "a key is refused if a skipped field's default would break its record's rule" {
-  expect decode<Laps>(encode(Laps { sailed: 3, planned: 9 })) == Laps { sailed: 3, planned: 3 }
-  expect decode<Laps>(encode(Laps { sailed: 4, planned: 9 })) fails :broken_rule(0)
+// test/undecodable.sh checks that decoding it as a Laps doesn't compile.
+test "a record whose rule reads a skipped field can still be encoded, and read as its other fields" {
+  expect decode<u8>(encode(Laps { sailed: 3, planned: 9 })) == 3
+  expect decode<u8>(encode(Laps { sailed: 4, planned: 9 })) == 4
 }
 
 type Row = (Descending<Text>, List<u8>, Int)
