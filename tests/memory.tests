@@ -24,3 +24,18 @@ test "appending allocates nothing for a result or for bytes, however many blocks
   expect sim.bytes_allocated(() => append(edit buffer, result)) == 0
   expect sim.bytes_allocated(() => append(edit buffer, reversed)) == 0
 }
+
+type Name = Text where it.size > 0
+type Club = distinct Text
+data Entry { boat: Name, club: Club, helm: Box<Text>, crew: Frozen<Text> }
+
+test "appending allocates nothing for a string that's borrowed, or inside another type" {
+  text = each("a", "\u{0}").repeat(each(1, 200))
+  entry = Entry { boat: text, club: Club(text), helm: Box.of(text), crew: Frozen.of(text) }
+  var buffer = List<u8>()
+  buffer.reserve_exact(encode((entry, text, text, text)).size)
+  expect sim.bytes_allocated(() => {
+    append(edit buffer, entry)
+    append(edit buffer, (text[..], Descending(text[..]), Descending(text.bytes)))
+  }) == 0
+}
