@@ -90,15 +90,17 @@ These are proved for every input, short of running out of memory. proved.stet st
 - **Ranking.** Keys put `RaceResult`s in order by class, then by most laps, then by lowest corrected time. Two different results never share a key, and `Descending` reverses the whole ranking.
 - **A result's round trip.** It decodes to itself, whether it's alone or in a buffer with any bytes before and after it.
 - **Each type of field.** The key of any integer, Text or `List<u8>` sorts as its value does, or the other way if it's descending, and decodes to that value. A borrowed string has the key of an owned one.
+- **Types with rules.** A Text of 1 to 40 bytes and a distinct u32 each sort and decode in that way too. A record with a `where` and a skipped field decodes to itself, except that the field has its default.
 - **The hard cases together.** A `(Descending<Text>, List<u8>, Int)` sorts field by field and decodes to itself. That covers negative numbers, zero bytes, and a descending string that's a prefix of another.
 - **The format.** `encode` gives the bytes in the table above, and `append` adds just those, leaving the buffer's earlier bytes alone. That's for a lone string, a tuple with every type of field in either order, and a record that holds results and has refined, distinct and skipped fields.
-- **Refusals.** Bytes that `decode` or `decode_first` accepts encode back to themselves, and no bytes make either one panic or hang. That's for a `RaceResult`, and for the two tuples and the record above.
+- **Refusals.** Bytes that `decode` or `decode_first` accepts encode back to themselves, and no bytes make either one panic or hang. That's for a `RaceResult`, the two tuples above, and the record that holds results.
 - **Encoding ends.** It doesn't panic or hang for a `RaceResult`, or for a descending tuple with every type of field. The other proofs about keys are for calls that return.
 
 **The proofs stop at those types.** Your own record or tuple goes through the same code, but nothing is proved about it unless you write a claim.
 
 Only tested:
-- The order and round trip of other tuples and records, and of refined and distinct types, and what `skip` does (tests/tuples.tests).
+- The order and round trip of other tuples, records, refined and distinct types, and of a Box or a Frozen (tests/tuples.tests).
+- That decoding doesn't compile for a type that contains itself, or whose rule can see a skipped field (test/undecodable.sh).
 - The reason and offset of each refusal. For strings they're compared with a plain version, with the awkward bytes at every place in a block of 64.
 - That appending allocates nothing if the key fits, and that `encode` allocates once (tests/memory.tests).
 - That five million results encode and decode within two seconds in all, in the best of three rounds (test/speed.sh). The timings above were measured by hand, and a slowdown that stays within that limit fails no test.

@@ -281,3 +281,29 @@ pub fn byte_lists_survive(bytes: List<u8>) -> Bool {
 
   survives(bytes)
 }
+
+// A refined or distinct type's own rule never gets in the way of a value that meets it.
+
+pub fn refined_values_sort_and_survive(a: BoatName, b: BoatName) -> Bool {
+  claim succeeds and result
+
+  proof scheme.strings_keep_their_order(a, b)
+  keeps_order<BoatName>(a, b) and survives<BoatName>(a)
+}
+
+pub fn distinct_values_sort_and_survive(a: SailNumber, b: SailNumber) -> Bool {
+  claim succeeds and result
+
+  keeps_order(a, b) and survives(a)
+}
+
+// Stands for a caller's record that has both a rule and a skipped field.
+pub data Races { first: u8, remark: Text = "", last: u8 } where first <= last
+
+pub Races is Sortable { skip remark }
+
+pub fn only_a_skipped_field_is_lost(races: Races) -> Bool {
+  claim succeeds and result
+
+  decode<Races>(encode(races)) == Races { ..races, remark: "" }
+}
