@@ -52,6 +52,7 @@ fn main() {
 
 - A field can be an Int, i8 to i32, u8 to u64, a Text, a `List<u8>`, or another record or tuple. A Str or a `[u8]` can be encoded, and is decoded as a Text or a `List<u8>`. Other types, such as floats and optionals, don't compile.
 - A refined or distinct type has the key of the type beneath it, and a Box or a Frozen has that of what it holds. Decoding refuses a value that breaks its type's `where`.
+- **Your `where` runs on whatever the bytes hold, and if it panics, so does decoding.** `Int where it.abs() < 100` overflows on eight zero bytes, which are the key of the lowest Int, while `-100 < it < 100` refuses them. If keys come from outside, put `claim never panics` on your function that decodes them, and `stet prove` won't pass such a rule.
 - A type that contains itself has no keys, and decoding it doesn't compile.
 - For a record with private fields, put `may read, build` in the braces of its line.
 - A field that the line marks with `skip` isn't in the key, so two records that differ only there have one key. It's decoded as its default, which might break a `where` or a claim. So decoding a type doesn't compile if one of its rules names a skipped field or a value that holds one, or uses the whole record. You can still encode it, and decode its keys as a tuple of the other fields.
@@ -105,6 +106,7 @@ Only tested:
 - That appending allocates nothing if the key fits, and that `encode` allocates once (tests/memory.tests).
 - That five million results encode and decode within two seconds in all, in the best of three rounds (test/speed.sh). The timings above were measured by hand, and a slowdown that stays within that limit fails no test.
 - That an outside program with a wide record can add this package and release (test/caller.sh).
+- That its `claim never panics` catches a `where` that can panic (test/panicking_rule.sh).
 
 A `where` on one of your types is checked at run time, on each value that's decoded.
 
@@ -116,7 +118,8 @@ A key with a string in it goes through vector code. That has one source, which n
 |-|-|
 | x86-64 with AVX-512 | Yes, if the machine that runs the tests has it |
 | x86-64 with AVX2 | Yes, if that machine has AVX2, by a build with `--no-avx512` |
-| Older x86-64, and arm64 | Only if the tests are run on such a machine, which they haven't been |
+| Older x86-64 | Only if the tests are run on such a machine. tests/vectors.stet has passed by hand, with AVX hidden by a debugger |
+| arm64 | Only if the tests are run on such a machine, which they haven't been |
 | JavaScript and Wasm | Only if you run `stet test --js` or `stet test --wasm` |
 
 test/vectors.sh compares those builds with the plain version, and test/speed.sh times them. `stet test --scripts` runs both.

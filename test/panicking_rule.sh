@@ -1,0 +1,41 @@
+#!/bin/sh
+# Decoding runs a caller's `where` on unchecked values, and the package can't catch a panic there.
+# README.md tells callers to claim `never panics`, so that has to tell such a rule from a safe one.
+set -eu
+
+package=$PWD
+folder=$(mktemp -d)
+trap 'rm -rf "$folder"' EXIT
+cd "$folder"
+
+stet new . tool empty
+stet add "$package" club/regatta_keys
+
+# Takes a rule about an Int, and proves a program that decodes one.
+prove_with_rule() {
+  cat > src/main.stet <<END
+import club/regatta_keys { decode, encode }
+
+type Penalty = Int where $1
+
+fn read_penalty(key: [u8]) -> Penalty {
+  claim never panics
+
+  decode<Penalty>(key)
+}
+
+fn main() { Console.print("{read_penalty(encode(5))}") }
+END
+  stet prove
+}
+
+prove_with_rule '-100 < it < 100'
+
+# This overflows for the lowest Int, whose key is eight zero bytes.
+if prove_with_rule 'it.abs() < 100' > log 2>&1; then
+  echo "a rule that can panic was proved not to"
+  exit 1
+fi
+
+cat log
+grep -q 'this claim is false, because a call panics' log
