@@ -1,4 +1,4 @@
-import regatta_keys { Descending, RaceResult, decode, decode_first, encode }
+import regatta_keys { Descending, Malformed, RaceResult, decode, decode_first, encode }
 import ./helpers { hex }
 
 // The race officer's rule, in the spec's words.
@@ -85,4 +85,12 @@ test "a damaged result's refusal says what's wrong, and where" {
 
   // Masking this byte would turn it back into the 7 of "J70".
   expect decode<RaceResult>(hex("4a b7 30 00") + numbers) fails :not_utf8(0)
+}
+
+test "a refusal prints its reason and its offset" {
+  expect "{Malformed.truncated(4)}" == "the key ends inside the field that starts at byte 4"
+  expect "{Malformed.bad_escape(1)}" == "the escape at byte 1 stands for nothing"
+  expect "{Malformed.not_utf8(2)}" == "the text that starts at byte 2 isn't UTF-8"
+  expect "{Malformed.broken_rule(3)}" == "the value at byte 3 breaks a rule of its type"
+  expect "{Malformed.trailing_bytes(18)}" == "there's more after the key's last field, at byte 18"
 }
