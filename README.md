@@ -91,7 +91,7 @@ These are proved for every input, short of running out of memory. proved.stet st
 - **Ranking.** Keys put `RaceResult`s in order by class, then by most laps, then by lowest corrected time. Two different results never share a key, and `Descending` reverses the whole ranking.
 - **A result's round trip.** It decodes to itself, whether it's alone or in a buffer with any bytes before and after it.
 - **Each type of field.** The key of any integer, Text or `List<u8>` sorts as its value does, or the other way if it's descending, and decodes to that value. A borrowed string has the key of an owned one.
-- **Types with rules.** A Text of 1 to 40 bytes and a distinct u32 each sort and decode in that way too. A record with a `where` and a skipped field decodes to itself, except that the field has its default.
+- **Types with rules.** A Text of 1 to 40 bytes and a distinct u32 each sort and decode in that way too. One sample record, with two u8s, a `where` about them and a skipped field, decodes to itself with that field at its default.
 - **The hard cases together.** A `(Descending<Text>, List<u8>, Int)` sorts field by field and decodes to itself. That covers negative numbers, zero bytes, and a descending string that's a prefix of another.
 - **The format.** `encode` gives the bytes in the table above, and `append` adds just those, leaving the buffer's earlier bytes alone. That's for a lone string, a tuple with every type of field in either order, and a record that holds results and has refined, distinct and skipped fields.
 - **Refusals.** Bytes that `decode` or `decode_first` accepts encode back to themselves, and no bytes make either one panic or hang. That's for a `RaceResult`, the two tuples above, and the record that holds results.
