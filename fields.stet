@@ -15,6 +15,7 @@ pub type Malformed =
   | not_utf8(Size)
   | broken_rule(Size)
   | trailing_bytes(Size)
+  | bad_tag(Size)
 
 Malformed is Shown {
   fn text(self) -> Text {
@@ -24,6 +25,7 @@ Malformed is Shown {
       :not_utf8(at) => "the text that starts at byte {at} isn't UTF-8"
       :broken_rule(at) => "the value at byte {at} breaks a rule of its type"
       :trailing_bytes(at) => "there's more after the key's last field, at byte {at}"
+      :bad_tag(at) => "the tag at byte {at} stands for nothing"
     }
   }
 }
@@ -69,6 +71,13 @@ pub inline fn put_integer(edit out: List<u8>, bits: u64, width: Width, order: Or
   proof scheme.inverting_counts_down(bits, width)
   proof big_endian_order(bytes[..width], field)
   out.extend(bytes[..width])  // This is one store, where `put_be64` makes two.
+}
+
+// A tag is one byte that says which of a few things comes next, such as a value or its absence.
+pub inline fn put_tag(edit out: List<u8>, tag: u8, order: Order) {
+  claim out == old out + scheme.tag_field(tag, order)
+
+  out.push(tag ^ u8.wrap(order.mask()))
 }
 
 // Strings are handled a block at a time. Most fit in one, and with AVX-512 part of a block is
@@ -197,6 +206,20 @@ pub inline fn Reader.integer(edit self, width: Width, order: Order) -> u64 fails
   proof big_endian_order(bytes, field)
   @at += width
   stored ^ order.mask()
+}
+
+// Reads a tag, which has to be below `count`.
+pub inline fn Reader.tag(edit self, count: Int, order: Order) -> u8 fails Malformed {
+  claim succeeds == ((old self).rest().first() is some(byte) and scheme.stored(byte, order) < count)
+  claim if succeeds {
+    result < count and @is_past(scheme.tag_field(result, order), old self)
+  }
+
+  if @at == @input.size { fail :truncated(@at) }
+  tag = @input[@at] ^ u8.wrap(order.mask())
+  if tag >= count { fail :bad_tag(@at) }
+  @at += 1
+  tag
 }
 
 // Returns the input's block at an offset, as it would be in an ascending field. Its bytes past the

@@ -11,7 +11,7 @@ pub module
 // Keys may come from outside, so every index, shift and sum has to be proved safe.
 must only panic explicitly
 
-import type_parts { Refused, Slice, Unmet }
+import type_parts { Optional, Refused, Slice, Unmet }
 import ./decodable
 import ./fields { Reader }
 import ./scheme
@@ -44,7 +44,7 @@ pub trait Sortable reads, builds {
   internal write(self, edit out: List<u8>, order: Order)
   internal read(edit reader: Reader, order: Order) -> Self fails Malformed
 
-  else "A key's field can be an integer, a string, or a record or a tuple of those."
+  else "A key's field can be an integer, a Bool, a string, or a record, tuple or optional of those."
 }
 
 // One boat's result. Its key sorts by class, then by most laps, then by lowest corrected time.
@@ -216,6 +216,64 @@ every wrapper of Sortable is Sortable {
     Self { for _<F> => F.read(edit reader, order) } catch Unmet(_) {
       fail Malformed.broken_rule(start)
     }
+  }
+}
+
+// An absent value comes last, so that a boat with no time follows those that have one.
+const present: u8 = 0
+const absent: u8 = 1
+
+Optional<T: Sortable> is Sortable {
+  fn check_decodable() { T.check_decodable() }
+  fn key_skips_a_field() -> Bool { T.key_skips_a_field() }
+  inline fn key_has_string() -> Bool { T.key_has_string() }
+
+  inline fn unescaped_key_size(self) -> Int {
+    if self is some(value) { 1 + value.unescaped_key_size() } else { 1 }
+  }
+
+  spec fn key(self, order: Order) -> [u8] {
+    match self {
+      some(value) => scheme.tag_field(0, order) + value.key(order)
+      none => scheme.tag_field(1, order)
+    }
+  }
+
+  inline fn write(self, edit out: List<u8>, order: Order) {
+    claim out == old out + @key(order)
+
+    if self is some(value) {
+      fields.put_tag(edit out, present, order)
+      value.write(edit out, order)
+    } else {
+      fields.put_tag(edit out, absent, order)
+    }
+  }
+
+  inline fn read(edit reader: Reader, order: Order) -> T? {
+    claim if succeeds { reader.is_past(Sortable.key(result, order), old reader) }
+
+    if reader.tag(2, order) == present { some(T.read(edit reader, order)) } else { none }
+  }
+}
+
+Bool is Sortable {
+  inline fn unescaped_key_size(self) -> Int { 1 }
+
+  spec fn key(self, order: Order) -> [u8] {
+    scheme.tag_field(if self { 1 } else { 0 }, order)
+  }
+
+  inline fn write(self, edit out: List<u8>, order: Order) {
+    claim out == old out + @key(order)
+
+    fields.put_tag(edit out, u8(self), order)
+  }
+
+  inline fn read(edit reader: Reader, order: Order) -> Bool {
+    claim if succeeds { reader.is_past(result.key(order), old reader) }
+
+    reader.tag(2, order) == 1
   }
 }
 

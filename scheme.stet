@@ -8,6 +8,8 @@ pub spec fn integer_field(rank: Int, width: Width, order: Order) -> [u8] {
   big_endian_bytes(if order is :ascending { rank } else { pow256(width) - 1 - rank }, width)
 }
 
+pub spec fn tag_field(tag: u8, order: Order) -> [u8] { [stored(tag, order)] }
+
 pub spec fn string_field(string: [u8], order: Order) -> [u8] {
   escaped(string, order) + [stored(0, order)]
 }

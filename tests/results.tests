@@ -93,4 +93,5 @@ test "a refusal prints its reason and its offset" {
   expect "{Malformed.not_utf8(2)}" == "the text that starts at byte 2 isn't UTF-8"
   expect "{Malformed.broken_rule(3)}" == "the value at byte 3 breaks a rule of its type"
   expect "{Malformed.trailing_bytes(18)}" == "there's more after the key's last field, at byte 18"
+  expect "{Malformed.bad_tag(5)}" == "the tag at byte 5 stands for nothing"
 }
