@@ -44,7 +44,7 @@ pub trait Sortable reads, builds {
   internal write(self, edit out: List<u8>, order: Order)
   internal read(edit reader: Reader, order: Order) -> Self fails Malformed
 
-  else "A key's field can be an integer, a Bool, a string, or a record, tuple or optional of those."
+  else "A key's field can be an integer, a Bool, a string, or a record, tuple, variant or optional of those."
 }
 
 // One boat's result. Its key sorts by class, then by most laps, then by lowest corrected time.
@@ -215,6 +215,85 @@ every wrapper of Sortable is Sortable {
     start = reader.at
     Self { for _<F> => F.read(edit reader, order) } catch Unmet(_) {
       fail Malformed.broken_rule(start)
+    }
+  }
+}
+
+// The key of a choice is its case's position, and then that case's values. A case that's marked
+// descending reverses just those.
+every variant of Sortable is Sortable {
+  fn check_decodable() {
+    if Self.facts.nests { fail decodable.contains_itself(Self.facts.name) }
+
+    for case in Self {
+      for _<F> in case { F.check_decodable() }
+    }
+  }
+
+  fn key_skips_a_field() -> Bool {
+    var found = false
+    for case in Self {
+      for _<F> in case { found = found or F.key_skips_a_field() }
+    }
+
+    found
+  }
+
+  inline fn key_has_string() -> Bool {
+    var found = false
+    for case in Self {
+      for _<F> in case { found = found or F.key_has_string() }
+    }
+
+    found
+  }
+
+  inline fn unescaped_key_size(self) -> Int {
+    var size = 1
+    match self {
+      for case(values) => {
+        for part in case { size += values[part].unescaped_key_size() }
+      }
+    }
+
+    size
+  }
+
+  spec fn key(self, order: Order) -> [u8] {
+    var key = List<u8>()
+    match self {
+      for case(values) => {
+        key += scheme.tag_field(u8(case.index), order)
+        for part in case {
+          key += values[part].key(order.nested(case.note else :ascending))
+        }
+      }
+    }
+
+    key
+  }
+
+  inline fn write(self, edit out: List<u8>, order: Order) {
+    claim out == old out + @key(order)
+
+    match self {
+      for case(values) => {
+        fields.put_tag(edit out, u8(case.index), order)
+        for part in case {
+          values[part].write(edit out, order.nested(case.note else :ascending))
+        }
+      }
+    }
+  }
+
+  inline fn read(edit reader: Reader, order: Order) -> Self {
+    claim if succeeds { reader.is_past(result.key(order), old reader) }
+
+    match Int(reader.tag(Self.facts.size, order)) {
+      for case in Self => case {
+        for _<F> => F.read(edit reader, order.nested(case.note else :ascending))
+      }
+      else => never
     }
   }
 }
