@@ -101,7 +101,7 @@ These are proved for every input, short of running out of memory. proved.stet st
 
 Only tested:
 - The order and round trip of other tuples, records, refined and distinct types, and of a Box or a Frozen (tests/tuples.tests).
-- That decoding doesn't compile for a type that contains itself, or whose rule can see a skipped field (test/undecodable.sh).
+- That decoding doesn't compile for a type that contains itself, or whose rule can see a skipped field (test/refused_types.sh).
 - The reason and offset of each refusal. For strings they're compared with a plain version, with the awkward bytes at every place in a block of 64.
 - That appending allocates nothing if the key fits, and that `encode` allocates once (tests/memory.tests).
 - That five million results encode and decode within two seconds in all, in the best of three rounds (test/speed.sh). The timings above were measured by hand, and a slowdown that stays within that limit fails no test.

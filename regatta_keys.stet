@@ -12,9 +12,9 @@ pub module
 must only panic explicitly
 
 import type_parts { Optional, Refused, Slice, Unmet }
-import ./decodable
 import ./fields { Reader }
 import ./scheme
+import ./type_checks
 
 pub type Order = fields.Order
 pub type Malformed = fields.Malformed
@@ -29,7 +29,10 @@ pub trait Sortable reads, builds {
   // True if the type, or one inside it, has a field that's marked `skip`.
   internal key_skips_a_field() -> Bool uses nothing { false }
 
-  // Fails if `read` can't be trusted with this type. It only runs while a program is built.
+  // Fails if this type can't have keys. It only runs while a program is built.
+  internal check_encodable() fails Refused uses nothing {}
+
+  // The same, if `read` can't be trusted with a type that has passed that check.
   internal check_decodable() fails Refused uses nothing {}
 
   // The size of the value's key, leaving out the byte that each escape adds.
@@ -61,11 +64,13 @@ pub fn Descending.new(take value: T) -> Descending<T> { Descending { value } }
 
 // Appends the key of a value to `out`. It allocates only if `out` has to grow.
 pub fn append<T: Sortable>(edit out: List<u8>, value: T) {
+  _ = must_be_encodable<T>
   vectorized_if(T.key_has_string(), () => value.write(edit out, :ascending))
 }
 
 // Returns the key of a value in a list of its own. For many keys, `append` is faster.
 pub fn encode<T: Sortable>(value: T) -> List<u8> {
+  _ = must_be_encodable<T>
   vectorized_if(T.key_has_string(), () => {
     var key = List<u8>()
     key.reserve(value.unescaped_key_size())
@@ -96,8 +101,14 @@ pub fn decode_first<T: Sortable + Owned>(bytes: [u8]) -> (T, Size) fails Malform
   })
 }
 
-// A function that names this doesn't compile for a type that fails the check.
-const must_be_decodable<T: Sortable>: () = T.check_decodable()
+// A function that names one of these doesn't compile for a type that fails its check.
+const must_be_encodable<T: Sortable>: () = T.check_encodable()
+const must_be_decodable<T: Sortable>: () = check_both_ways<T>()
+
+fn check_both_ways<T: Sortable>() fails Refused {
+  T.check_encodable()
+  T.check_decodable()
+}
 
 // Strings need vector instructions, so a key that has one is handled in a single `simd` function.
 // A call to that is never inlined, which would double the time that a few integers take.
@@ -109,16 +120,19 @@ simd fn vectorized<R, E>(work: fn() -> R fails E) -> R fails E { work() }
 
 // The key of a tuple or a record is its fields' keys, one after another.
 every record of Sortable is Sortable {
-  fn check_decodable() {
-    if Self.facts.nests { fail decodable.contains_itself(Self.facts.name) }
+  fn check_encodable() {
+    if Self.facts.nests { fail type_checks.contains_itself(Self.facts.name) }
+    for _<F> in Self { F.check_encodable() }
+  }
 
+  fn check_decodable() {
     var whole = List<Str>(), altered = copy Self.facts.skipped
     for part<F> in Self {
       F.check_decodable()
       if F.key_skips_a_field() { altered.push(part.name) } else { whole.push(part.name) }
     }
 
-    decodable.check_rules(Self.facts.name, Self.facts.rules, whole, altered)
+    type_checks.check_rules(Self.facts.name, Self.facts.rules, whole, altered)
   }
 
   fn key_skips_a_field() -> Bool {
@@ -170,12 +184,15 @@ every record of Sortable is Sortable {
 
 // A refined or distinct type has the key of the type beneath it.
 every wrapper of Sortable is Sortable {
-  fn check_decodable() {
-    if Self.facts.nests { fail decodable.contains_itself(Self.facts.name) }
+  fn check_encodable() {
+    if Self.facts.nests { fail type_checks.contains_itself(Self.facts.name) }
+    for _<F> in Self { F.check_encodable() }
+  }
 
+  fn check_decodable() {
     for _<F> in Self { F.check_decodable() }
     if Self.key_skips_a_field() {
-      decodable.check_rules(Self.facts.name, Self.facts.rules, [], ["it"])
+      type_checks.check_rules(Self.facts.name, Self.facts.rules, [], ["it"])
     }
   }
 
@@ -222,9 +239,15 @@ every wrapper of Sortable is Sortable {
 // The key of a choice is its case's position, and then that case's values. A case that's marked
 // descending reverses just those.
 every variant of Sortable is Sortable {
-  fn check_decodable() {
-    if Self.facts.nests { fail decodable.contains_itself(Self.facts.name) }
+  fn check_encodable() {
+    if Self.facts.nests { fail type_checks.contains_itself(Self.facts.name) }
+    type_checks.check_case_count(Self.facts.name, Self.facts.size)
+    for case in Self {
+      for _<F> in case { F.check_encodable() }
+    }
+  }
 
+  fn check_decodable() {
     for case in Self {
       for _<F> in case { F.check_decodable() }
     }
@@ -303,6 +326,7 @@ const present: u8 = 0
 const absent: u8 = 1
 
 Optional<T: Sortable> is Sortable {
+  fn check_encodable() { T.check_encodable() }
   fn check_decodable() { T.check_decodable() }
   fn key_skips_a_field() -> Bool { T.key_skips_a_field() }
   inline fn key_has_string() -> Bool { T.key_has_string() }

@@ -104,7 +104,7 @@ test "a claim that can't see a skipped field is tested as a key is decoded" {
 data Laps { sailed: u8, planned: u8 = 3 } where sailed <= planned
 Laps is Sortable { skip planned }
 
-// test/undecodable.sh checks that decoding it as a Laps doesn't compile.
+// test/refused_types.sh checks that decoding it as a Laps doesn't compile.
 test "a record whose rule reads a skipped field can still be encoded, and read as its other fields" {
   expect decode<u8>(encode(Laps { sailed: 3, planned: 9 })) == 3
   expect decode<u8>(encode(Laps { sailed: 4, planned: 9 })) == 4

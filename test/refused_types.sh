@@ -1,18 +1,27 @@
 #!/bin/sh
-# A program mustn't compile if it decodes a type that the package can't read safely.
+# A program mustn't compile if it uses a type that has no keys, or decodes one that the package can't
+# read safely.
 set -eu
 
 mkdir -p tmp
-folder=$(mktemp -d tmp/undecodable.XXXXXX)
+folder=$(mktemp -d tmp/refused_types.XXXXXX)
 trap 'rm -rf "$folder"' EXIT
 status=0
 
 # Takes some declarations, a call, and words that the compiler's refusal has to have.
 expect_refused() {
   cat > "$folder/main.stet" <<END
-import regatta_keys { Descending, Sortable, decode, decode_first }
+import regatta_keys { Descending, Sortable, append, decode, decode_first, encode }
 
 $1
+
+fn encode_each<V: Sortable>(values: [V]) -> Int { values.sum(value => encode(value).size) }
+
+fn append_each<V: Sortable>(values: [V]) -> List<u8> {
+  var buffer = List<u8>()
+  for value in values { append(edit buffer, value) }
+  buffer
+}
 
 fn main() { _ = $2([]) }
 END
@@ -32,17 +41,50 @@ expect_undecodable() {
   done
 }
 
-# Reading a type that contains itself would never end.
+# The same, for a type that can't be encoded either.
+expect_no_keys() {
+  expect_undecodable "$1" "$2"
+  for call in 'encode_each<T>' 'append_each<(u8, Box<T>?)>'; do
+    expect_refused "$1" "$call" "$2"
+  done
+}
+
+# Reading a type that contains itself could run out of stack.
 for types in \
   'data T { mark: u8, next: Box<T> }' \
   'data T { mark: Text, next: Frozen<T> }' \
   'data T { legs: (u8, Descending<Box<T>>) }' \
   'data T { out: U }
 data U { back: Box<T> }' \
-  'type T = distinct Box<T>'
+  'type T = distinct Box<T>' \
+  'type T = last | leg(u8, T)' \
+  'data T { mark: u8, next: Box<T>? }' \
+  'data T { out: U }
+type U = home | back(Frozen<T>)'
 do
-  expect_undecodable "$types" 'contains itself'
+  expect_no_keys "$types" 'contains itself'
 done
+
+# One byte can tell 256 cases apart, and no more.
+cases=$(seq -f 'c%g' -s ' | ' 0 255)
+expect_no_keys "type T = $cases | c256" 'more than 256 cases'
+expect_no_keys "type T = unknown | known(U)
+type U = $cases | c256" 'more than 256 cases'
+
+cat > "$folder/main.stet" <<END
+import regatta_keys { Descending, decode, encode }
+
+type T = $cases
+
+fn main() {
+  for at, case in T.all {
+    key = [u8(at), u8(255 - at)]
+    pair = (case, Descending(case))
+    if encode(pair) != key or decode<(T, Descending<T>)>(key) != pair { panic("{case} is wrong") }
+  }
+}
+END
+stet run "$folder/main.stet" || status=1
 
 # A skipped field is decoded as its default, so any rule that can see one might refuse a value's own
 # key. The rule may be the record's, or belong to a type around it.
@@ -78,7 +120,15 @@ data T { laps: Laps where it.is_possible() }" \
   "$laps
 data T { heat: u8, laps: Laps } where laps.planned > heat" \
   "$laps
-data T { heats: (u8, Descending<Box<Laps>>) } where heats.1.value.is_possible()"
+data T { heats: (u8, Descending<Box<Laps>>) } where heats.1.value.is_possible()" \
+  "$laps
+data T { laps: Laps? } where laps is some(sailed) and sailed.is_possible()" \
+  "$laps
+type Outcome = retired | finished(u8, Laps)
+type T = Outcome where it is :finished(_, laps) and laps.is_possible()" \
+  "$laps
+type Possible = Laps where it.is_possible()
+type T = retired | finished(u8, Possible?)"
 do
   expect_undecodable "$types" 'skipped field'
 done

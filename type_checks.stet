@@ -1,9 +1,17 @@
-// The reasons why decoding a type may not compile. All of this runs while a program is built.
+// The reasons why encoding or decoding a type may not compile. All of this runs while a program is
+// built.
 import type_parts { Refused, Rule }
 
-// Reading such a type would never end.
+// A key could make the reader of such a type recurse until it ran out of stack.
 pub fn contains_itself(type_name: Str) -> Refused {
-  Refused { message: "{type_name} can't be decoded, since it contains itself." }
+  Refused { message: "{type_name} can't be in a key, since it contains itself." }
+}
+
+// A case's position has to fit in one byte.
+pub fn check_case_count(type_name: Str, count: Int) fails Refused {
+  if count > 256 {
+    fail Refused { message: "{type_name} can't be in a key, since it has more than 256 cases." }
+  }
 }
 
 // Decoding gives a skipped field its default, and then tests the rules of each type around it. A
