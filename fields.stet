@@ -169,9 +169,26 @@ inline fn put_escaped(edit out: List<u8>, bytes: [u8], order: Order) {
   out.extend(escaped[..size])
 }
 
+// Appends one byte of a string, for a string whose bytes can't be borrowed together.
+pub inline fn put_string_byte(edit out: List<u8>, byte: u8, order: Order) {
+  claim out == old out + scheme.escaped([byte], order)
+
+  mask = u8.wrap(order.mask())
+  if byte <= escape {
+    out.extend([escape ^ mask, (byte + 1) ^ mask])
+  } else {
+    out.push(byte ^ mask)
+  }
+}
+
+// The number of bytes that these take inside a string's field.
+pub fn escaped_size(bytes: [u8]) -> Int { bytes.size + bytes.count(byte => byte <= escape) }
+
 pub type Reader { input: [u8], pub readonly at: Size } where at <= input.size
 
 pub fn Reader.new(input: [u8]) -> Reader { Reader { input, at: 0 } }
+
+pub fn Reader.unread_size(self) -> Size { @input.size - @at }
 
 // The bytes that haven't been read yet.
 pub spec fn Reader.rest(self) -> [u8] { @input[@at..] }

@@ -16,6 +16,8 @@ import ./fields { Reader }
 import ./scheme
 import ./type_checks
 
+part lists
+
 pub type Order = fields.Order
 pub type Malformed = fields.Malformed
 
@@ -47,7 +49,32 @@ pub trait Sortable reads, builds {
   internal write(self, edit out: List<u8>, order: Order)
   internal read(edit reader: Reader, order: Order) -> Self fails Malformed
 
-  else "A key's field can be an integer, a Bool, a string, or a record, tuple, variant or optional of those."
+  // A line has to be for every List, so the items' type says what a list's key is. It's a string if
+  // they're unsigned bytes, even inside wrappers.
+  internal key_is_a_byte() -> Bool uses nothing { false }
+
+  // These convert such an item. They return none for any other type, or a byte that breaks a rule.
+  internal key_byte(self) -> u8? { none }
+  internal from_key_byte(_byte: u8) -> Self? { none }
+
+  // Only u8 replaces these, so that its strings go a block at a time.
+  internal spec list_key(items: [Self], order: Order) -> [u8] {
+    items_key(items, order) + scheme.tag_field(0, order)
+  }
+
+  internal write_list_key(items: [Self], edit out: List<u8>, order: Order) {
+    write_items(items, edit out, order)
+  }
+
+  internal read_list_key(edit reader: Reader, order: Order) -> List<Self> fails Malformed {
+    if Self.key_is_a_byte() {
+      read_wrapped_bytes<Self>(edit reader, order)
+    } else {
+      read_marked_items<Self>(edit reader, order)
+    }
+  }
+
+  else "A key's field can be an integer, a Bool, a string, or a record, tuple, variant, optional or list of those."
 }
 
 // One boat's result. Its key sorts by class, then by most laps, then by lowest corrected time.
@@ -212,6 +239,22 @@ every wrapper of Sortable is Sortable {
     var size = 0
     for part in Self { size += self[part].unescaped_key_size() }
     size
+  }
+
+  inline fn key_is_a_byte() -> Bool {
+    var found = false
+    for _<F> in Self { found = F.key_is_a_byte() }
+    found
+  }
+
+  inline fn key_byte(self) -> u8? {
+    var byte: u8? = none
+    for part in Self { byte = self[part].key_byte() }
+    byte
+  }
+
+  inline fn from_key_byte(byte: u8) -> Self? {
+    some(Self { for _<F> => try F.from_key_byte(byte) } catch Unmet(_) { return none })
   }
 
   spec fn key(self, order: Order) -> [u8] {
@@ -398,29 +441,6 @@ Text is Sortable {
   }
 }
 
-List<T: Byte> is Sortable {
-  inline fn key_has_string() -> Bool { true }
-  inline fn unescaped_key_size(self) -> Int { @size + 1 }
-  spec fn key(self, order: Order) -> [u8] { scheme.string_field(T.as_bytes(self), order) }
-
-  inline fn write(self, edit out: List<u8>, order: Order) {
-    claim out == old out + @key(order)
-
-    fields.put_string(edit out, T.as_bytes(self), order)
-  }
-
-  inline fn read(edit reader: Reader, order: Order) -> List<T> {
-    claim if succeeds { reader.is_past(result.key(order), old reader) }
-    claim every string: List<u8> {
-      if (old reader).is_before(scheme.string_field(string, order)) {
-        succeeds and T.as_bytes(result) == string
-      }
-    }
-
-    T.from_bytes(reader.string(order))
-  }
-}
-
 // A borrowed string has the same key as an owned one, so a tuple needn't copy what it names. It
 // can't be read back as a borrow, since a key doesn't hold the string's own bytes.
 
@@ -438,33 +458,7 @@ Str is Sortable {
   fn read(edit _reader: Reader, _order: Order) -> Str { borrow_was_decoded() }
 }
 
-Slice<T: Byte> is Sortable {
-  inline fn key_has_string() -> Bool { true }
-  inline fn unescaped_key_size(self) -> Int { @size + 1 }
-  spec fn key(self, order: Order) -> [u8] { scheme.string_field(T.as_bytes(self), order) }
-
-  inline fn write(self, edit out: List<u8>, order: Order) {
-    claim out == old out + @key(order)
-
-    fields.put_string(edit out, T.as_bytes(self), order)
-  }
-
-  fn read(edit _reader: Reader, _order: Order) -> [T] { borrow_was_decoded() }
-}
-
 fn borrow_was_decoded() -> never { panic("only a type that's Owned can be decoded") }
-
-// A line has to be for every List, so this narrows those above to lists of u8.
-trait Byte {
-  as_bytes(items: [Self]) -> [u8]
-  from_bytes(take bytes: List<u8>) -> List<Self>
-    claim Self.as_bytes(result) == old bytes
-}
-
-u8 is Byte {
-  fn as_bytes(items: [u8]) -> [u8] { items }
-  fn from_bytes(take bytes: List<u8>) -> List<u8> { bytes }
-}
 
 // A signed integer has its sign bit flipped, which puts the negative numbers first.
 
@@ -603,5 +597,28 @@ u8 is Sortable {
     claim if succeeds { reader.is_past(result.key(order), old reader) }
 
     u8.wrap(reader.integer(1, order))
+  }
+
+  inline fn key_is_a_byte() -> Bool { true }
+  inline fn key_byte(self) -> u8? { self }
+  inline fn from_key_byte(byte: u8) -> u8? { byte }
+  spec fn list_key(items: [u8], order: Order) -> [u8] { scheme.string_field(items, order) }
+
+  inline fn write_list_key(items: [u8], edit out: List<u8>, order: Order) {
+    fields.put_string(edit out, items, order)
+  }
+
+  inline fn read_list_key(edit reader: Reader, order: Order) -> List<u8> {
+    claim if succeeds {
+      reader.is_past(scheme.string_field(result, order), old reader)
+    }
+
+    claim every string: List<u8> {
+      if (old reader).is_before(scheme.string_field(string, order)) {
+        succeeds and result == string
+      }
+    }
+
+    reader.string(order)
   }
 }

@@ -36,7 +36,7 @@ END
 
 # Takes the declaration of a type T, which has to be refused alone and inside another type.
 expect_undecodable() {
-  for call in 'decode<T>' 'decode_first<(u8, Descending<T>)>' 'decode<Box<T>>'; do
+  for call in 'decode<T>' 'decode_first<(u8, Descending<T>)>' 'decode<Box<T>>' 'decode<List<T>>'; do
     expect_refused "$1" "$call" "$2"
   done
 }
@@ -44,7 +44,7 @@ expect_undecodable() {
 # The same, for a type that can't be encoded either.
 expect_no_keys() {
   expect_undecodable "$1" "$2"
-  for call in 'encode_each<T>' 'append_each<(u8, Box<T>?)>'; do
+  for call in 'encode_each<T>' 'append_each<(u8, Box<T>?)>' 'encode_each<[T]>'; do
     expect_refused "$1" "$call" "$2"
   done
 }
@@ -59,6 +59,9 @@ data U { back: Box<T> }' \
   'type T = distinct Box<T>' \
   'type T = last | leg(u8, T)' \
   'data T { mark: u8, next: Box<T>? }' \
+  'data T { mark: u8, next: List<T> }' \
+  'type T = last | legs(List<(u8, T?)>)' \
+  'type T = distinct List<T>' \
   'data T { out: U }
 type U = home | back(Frozen<T>)'
 do
@@ -126,6 +129,10 @@ data T { laps: Laps? } where laps is some(sailed) and sailed.is_possible()" \
   "$laps
 type Outcome = retired | finished(u8, Laps)
 type T = Outcome where it is :finished(_, laps) and laps.is_possible()" \
+  "$laps
+data T { races: List<Laps> } where races.all(laps => laps.is_possible())" \
+  "$laps
+type T = List<Laps> where it.all(laps => laps.is_possible())" \
   "$laps
 type Possible = Laps where it.is_possible()
 type T = retired | finished(u8, Possible?)"

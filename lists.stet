@@ -1,0 +1,110 @@
+// The keys of lists. An ordinary list has a marker before each item, and a list of unsigned bytes
+// is a string. Both end in a zero, which sorts before any item.
+part of regatta_keys
+
+const list_end: u8 = 0
+const next_item: u8 = 1
+
+List<T: Sortable> is Sortable {
+  fn check_encodable() { T.check_encodable() }
+  fn check_decodable() { T.check_decodable() }
+  fn key_skips_a_field() -> Bool { T.key_skips_a_field() }
+  inline fn key_has_string() -> Bool { T.key_is_a_byte() or T.key_has_string() }
+  inline fn unescaped_key_size(self) -> Int { unescaped_list_size(self) }
+  spec fn key(self, order: Order) -> [u8] { T.list_key(self, order) }
+
+  inline fn write(self, edit out: List<u8>, order: Order) {
+    claim out == old out + @key(order)
+
+    T.write_list_key(self, edit out, order)
+  }
+
+  inline fn read(edit reader: Reader, order: Order) -> List<T> {
+    claim if succeeds { reader.is_past(result.key(order), old reader) }
+
+    T.read_list_key(edit reader, order)
+  }
+}
+
+// A borrowed list has the key of an owned one, and is decoded as one.
+Slice<T: Sortable> is Sortable {
+  fn check_encodable() { T.check_encodable() }
+  inline fn key_has_string() -> Bool { T.key_is_a_byte() or T.key_has_string() }
+  inline fn unescaped_key_size(self) -> Int { unescaped_list_size(self) }
+  spec fn key(self, order: Order) -> [u8] { T.list_key(self, order) }
+
+  inline fn write(self, edit out: List<u8>, order: Order) {
+    claim out == old out + @key(order)
+
+    T.write_list_key(self, edit out, order)
+  }
+
+  fn read(edit _reader: Reader, _order: Order) -> [T] { borrow_was_decoded() }
+}
+
+// A list's key, up to its end marker.
+spec fn items_key<T: Sortable>(items: [T], order: Order) -> [u8] {
+  items.flat_map(item => item_key(item, order))
+}
+
+spec fn item_key<T: Sortable>(item: T, order: Order) -> [u8] {
+  if T.key_is_a_byte() {
+    scheme.escaped(item.key(:ascending), order)
+  } else {
+    scheme.tag_field(1, order) + item.key(order)
+  }
+}
+
+inline fn unescaped_list_size<T: Sortable>(items: [T]) -> Int {
+  var size = items.size + 1
+  if not T.key_is_a_byte() {
+    for item in items { size += item.unescaped_key_size() }
+  }
+
+  size
+}
+
+inline fn write_items<T: Sortable>(items: [T], edit out: List<u8>, order: Order) {
+  claim out == old out + items_key(items, order) + scheme.tag_field(0, order)
+
+  for at, item in items {
+    invariant out == old out + items_key(items[..at], order)
+
+    if item.key_byte() is some(byte) {
+      fields.put_string_byte(edit out, byte, order)
+    } else {
+      fields.put_tag(edit out, next_item, order)
+      item.write(edit out, order)
+    }
+  }
+
+  fields.put_tag(edit out, list_end, order)
+}
+
+inline fn read_marked_items<T: Sortable>(edit reader: Reader, order: Order) -> List<T>
+    fails Malformed {
+  var items = List<T>()
+  while reader.tag(2, order) == next_item {
+    decreases reader.unread_size()
+
+    items.push(T.read(edit reader, order))
+  }
+
+  items
+}
+
+inline fn read_wrapped_bytes<T: Sortable>(edit reader: Reader, order: Order) -> List<T>
+    fails Malformed {
+  start = reader.at
+  string = reader.string(order)
+  var items = List<T>()
+  items.reserve(string.size)
+  for at, byte in string {
+    item = T.from_key_byte(byte)
+      else fail Malformed.broken_rule(start + fields.escaped_size(string[..at]))
+
+    items.push(item)
+  }
+
+  items
+}
