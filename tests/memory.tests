@@ -39,3 +39,33 @@ test "appending allocates nothing for a string that's borrowed, or inside anothe
     append(edit buffer, (text[..], Descending(text[..]), Descending(text.bytes)))
   }) == 0
 }
+
+type Flag = distinct u8
+type Outcome = finished(List<u16>, Text?) | retired | flagged(List<Flag>, Bool)
+
+fn outcomes(count: Size, byte: Ascii) -> List<Outcome?> {
+  [
+    some(:finished(List.filled(count, u16(1)), Text.of(List.filled(count, byte)))),
+    some(:finished([], none)),
+    some(:retired),
+    some(:flagged(List.filled(count, Flag(byte)), true)),
+    none,
+  ]
+}
+
+test "a key of choices, optionals and lists takes one allocation if it has no escapes" {
+  value = outcomes(each(0..=70), 'a')
+  size = encode(value).size
+  expect sim.bytes_allocated(() => { _ = encode(value) }) == size.round_up(16)
+  expect sim.bytes_allocated(() => { _ = encode(value[..]) }) == size.round_up(16)
+}
+
+test "appending choices, optionals and lists allocates nothing if the key just fits" {
+  value = outcomes(each(0, 1, 64, 200), each(0, 1, 97))
+  var buffer = List<u8>()
+  buffer.reserve_exact(2 * encode(value).size)
+  expect sim.bytes_allocated(() => {
+    append(edit buffer, value)
+    append(edit buffer, Descending(value[..]))
+  }) == 0
+}
