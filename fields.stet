@@ -188,8 +188,6 @@ pub type Reader { input: [u8], pub readonly at: Size } where at <= input.size
 
 pub fn Reader.new(input: [u8]) -> Reader { Reader { input, at: 0 } }
 
-pub fn Reader.unread_size(self) -> Size { @input.size - @at }
-
 // The bytes that haven't been read yet.
 pub spec fn Reader.rest(self) -> [u8] { @input[@at..] }
 

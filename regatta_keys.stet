@@ -37,7 +37,8 @@ pub trait Sortable reads, builds {
   // The same, if `read` can't be trusted with a type that has passed that check.
   internal check_decodable() fails Refused uses nothing {}
 
-  // The size of the value's key, leaving out the byte that each escape adds.
+  // The size of the value's key, leaving out the byte that each escape adds. Lists can share
+  // Frozen items, so the sum might not fit an Int. It saturates, as no memory holds such a key.
   internal unescaped_key_size(self) -> Int
 
   // The value's key, as README.md describes it. Only proofs use this.
@@ -49,30 +50,12 @@ pub trait Sortable reads, builds {
   internal write(self, edit out: List<u8>, order: Order)
   internal read(edit reader: Reader, order: Order) -> Self fails Malformed
 
-  // A line has to be for every List, so the items' type says what a list's key is. It's a string if
-  // they're unsigned bytes, even inside wrappers.
+  // True for a u8, even inside wrappers. A list of those is a string.
   internal key_is_a_byte() -> Bool uses nothing { false }
 
   // These convert such an item. They return none for any other type, or a byte that breaks a rule.
   internal key_byte(self) -> u8? { none }
   internal from_key_byte(_byte: u8) -> Self? { none }
-
-  // Only u8 replaces these, so that its strings go a block at a time.
-  internal spec list_key(items: [Self], order: Order) -> [u8] {
-    items_key(items, order) + scheme.tag_field(0, order)
-  }
-
-  internal write_list_key(items: [Self], edit out: List<u8>, order: Order) {
-    write_items(items, edit out, order)
-  }
-
-  internal read_list_key(edit reader: Reader, order: Order) -> List<Self> fails Malformed {
-    if Self.key_is_a_byte() {
-      read_wrapped_bytes<Self>(edit reader, order)
-    } else {
-      read_marked_items<Self>(edit reader, order)
-    }
-  }
 
   else "A key's field can be an integer, a Bool, a string, or a record, tuple, variant, optional or list of those."
 }
@@ -176,7 +159,7 @@ every record of Sortable is Sortable {
 
   inline fn unescaped_key_size(self) -> Int {
     var size = 0
-    for part in Self { size += self[part].unescaped_key_size() }
+    for part in Self { size = size.saturating_add(self[part].unescaped_key_size()) }
     size
   }
 
@@ -237,7 +220,7 @@ every wrapper of Sortable is Sortable {
 
   inline fn unescaped_key_size(self) -> Int {
     var size = 0
-    for part in Self { size += self[part].unescaped_key_size() }
+    for part in Self { size = size.saturating_add(self[part].unescaped_key_size()) }
     size
   }
 
@@ -318,7 +301,9 @@ every variant of Sortable is Sortable {
     var size = 1
     match self {
       for case(values) => {
-        for part in case { size += values[part].unescaped_key_size() }
+        for part in case {
+          size = size.saturating_add(values[part].unescaped_key_size())
+        }
       }
     }
 
@@ -375,7 +360,7 @@ Optional<T: Sortable> is Sortable {
   inline fn key_has_string() -> Bool { T.key_has_string() }
 
   inline fn unescaped_key_size(self) -> Int {
-    if self is some(value) { 1 + value.unescaped_key_size() } else { 1 }
+    if self is some(value) { value.unescaped_key_size().saturating_add(1) } else { 1 }
   }
 
   spec fn key(self, order: Order) -> [u8] {
@@ -386,8 +371,6 @@ Optional<T: Sortable> is Sortable {
   }
 
   inline fn write(self, edit out: List<u8>, order: Order) {
-    claim out == old out + @key(order)
-
     if self is some(value) {
       fields.put_tag(edit out, present, order)
       value.write(edit out, order)
@@ -397,8 +380,6 @@ Optional<T: Sortable> is Sortable {
   }
 
   inline fn read(edit reader: Reader, order: Order) -> T? {
-    claim if succeeds { reader.is_past(Sortable.key(result, order), old reader) }
-
     if reader.tag(2, order) == present { some(T.read(edit reader, order)) } else { none }
   }
 }
@@ -602,23 +583,4 @@ u8 is Sortable {
   inline fn key_is_a_byte() -> Bool { true }
   inline fn key_byte(self) -> u8? { self }
   inline fn from_key_byte(byte: u8) -> u8? { byte }
-  spec fn list_key(items: [u8], order: Order) -> [u8] { scheme.string_field(items, order) }
-
-  inline fn write_list_key(items: [u8], edit out: List<u8>, order: Order) {
-    fields.put_string(edit out, items, order)
-  }
-
-  inline fn read_list_key(edit reader: Reader, order: Order) -> List<u8> {
-    claim if succeeds {
-      reader.is_past(scheme.string_field(result, order), old reader)
-    }
-
-    claim every string: List<u8> {
-      if (old reader).is_before(scheme.string_field(string, order)) {
-        succeeds and result == string
-      }
-    }
-
-    reader.string(order)
-  }
 }

@@ -1,6 +1,6 @@
 #!/bin/sh
-# An outside program with a wide record and a skipped field has to be able to release. A claim in
-# the wrong place can pass our own proofs, and be false or too slow to prove for its types.
+# An outside program with a wide record, a skipped field and nested lists has to be able to release.
+# A claim in the wrong place can pass our own proofs, and be false or too slow to prove for its types.
 set -eu
 
 package=$PWD
@@ -29,11 +29,24 @@ fn read_entry(key: [u8]) -> Entry {
   decode<Entry>(key)
 }
 
+type Digit = u8 where it < 10
+type Outcome = finished(laps: u8, time: u32?) | retired | disqualified(Text, List<Digit>)
+Outcome is Sortable { finished as :descending }
+data Series { is_final: Bool, races: List<Outcome>, discards: List<List<u16>>? }
+
+fn read_series(key: [u8]) -> Series {
+  claim never panics
+
+  decode<Series>(key)
+}
+
 fn main() {
   result = RaceResult { class: "J70", laps: 3, corrected_ms: 258 }
   day: Day = (result, result, result)
   entry = Entry { boat: "Tern", sail: 7, saturday: day, sunday: day, tag: [0, 1] }
-  Console.print("{read_entry(encode(entry)) == entry}")
+  races: List<Outcome> = [:finished(3, 258), :retired, :disqualified("R10", [0, 9])]
+  series = Series { is_final: true, races, discards: none }
+  Console.print("{read_entry(encode(entry)) == entry and read_series(encode(series)) == series}")
 }
 END
 
