@@ -15,16 +15,16 @@ fn main() {
 }
 ```
 
-A `RaceResult` sorts by class, then by most laps, then by lowest corrected time. demo/main.stet ranks a club race, and finds one class by its prefix. Build and run it with `stet build demo/main.stet -o tmp/demo && tmp/demo`.
+A `RaceResult` sorts by class, then by most laps, then by lowest corrected time. Times are whole milliseconds, and classes sort by their bytes, so "ILCA 10" comes before "ILCA 4". demo/main.stet ranks a club race, and finds one class by its prefix. Build and run it with `stet build demo/main.stet -o tmp/demo && tmp/demo`.
 
 | Call | What it does |
 |-|-|
 | `append(edit buffer, value)` | Appends the value's key. It allocates only if the buffer has to grow |
 | `encode(value)` | Returns the key in a new list, which is allocated once unless escapes make it grow |
-| `decode<T>(key)` | Returns the value, with one new string for each string field |
+| `decode<T>(key)` | Returns the value, with a new string or list for each one in it |
 | `decode_first<T>(bytes)` | Returns the value whose key starts these bytes, and that key's size |
 
-Decoding fails with a `Malformed`, which is `truncated`, `bad_escape`, `not_utf8`, `broken_rule` or `trailing_bytes`, and has the offset of the problem.
+Decoding fails with a `Malformed`, which is `truncated`, `bad_escape`, `not_utf8`, `broken_rule`, `trailing_bytes` or `bad_tag`, and has the offset of the problem, counted from the key's start. `bad_tag` is for a byte that stands for no case, presence, boolean or list marker. If the key ends where such a byte is due, it's `truncated` there.
 
 ## Describing your own fields
 
@@ -50,15 +50,75 @@ fn main() {
 }
 ```
 
-- A field can be an Int, i8 to i32, u8 to u64, a Text, a `List<u8>`, or another record or tuple. A Str or a `[u8]` can be encoded, and is decoded as a Text or a `List<u8>`. Other types, such as floats and optionals, don't compile.
+- A field can be an Int, i8 to i32, u8 to u64, a Bool, a Text, or a record, tuple, choice (a variant), optional or List of fields. Any of them can be a whole key. A Str or a `[T]` can be encoded, and is decoded as a Text or a `List<T>`. Other types, such as floats and Maps, don't compile.
 - A refined or distinct type has the key of the type beneath it, and a Box or a Frozen has that of what it holds. Decoding refuses a value that breaks its type's `where`.
 - **Your `where` runs on whatever the bytes hold, and if it panics, so does decoding.** `Int where it.abs() < 100` overflows on eight zero bytes, which are the key of the lowest Int, while `-100 < it < 100` refuses them. If keys come from outside, put `claim never panics` on your function that decodes them, and `stet prove` won't pass such a rule.
-- A type that contains itself has no keys, and decoding it doesn't compile.
+- A type that contains itself has no keys, and nor has a choice of more than 256 cases. Encoding or decoding one doesn't compile.
 - For a record with private fields, put `may read, build` in the braces of its line.
-- A field that the line marks with `skip` isn't in the key, so two records that differ only there have one key. It's decoded as its default, which might break a `where` or a claim. So decoding a type doesn't compile if one of its rules names a skipped field or a value that holds one, or uses the whole record. You can still encode it, and decode its keys as a tuple of the other fields.
+- A field that the line marks with `skip` isn't in the key, so two records that differ only there have one key. It's decoded as its default, which might break a `where` or a claim. So decoding a type doesn't compile if one of its rules names a skipped field or a value that holds one, or uses the whole record. That goes for one inside a choice, an optional or a list too. You can still encode it, and decode its keys as a tuple of the other fields.
 - **A key doesn't say what type it has.** Only compare keys of one type, and decode them as that type. If you change a field's type, position or order, rewrite the keys that you've stored.
 
 Going through a record's fields uses Stet's *parts*, which are still experimental. The bytes of a key don't depend on that.
+
+## Boats that didn't finish
+
+A choice sorts by its cases, in the order in which they're declared, and then by that case's values.
+
+```stet
+import club/regatta_keys { Descending, decode, encode }
+
+type Outcome =
+  | finished(laps: Descending<u8>, corrected_ms: u32)
+  | did_not_finish
+  | did_not_start
+  | disqualified(rule: Text)
+
+data Entry { outcome: Outcome, boat: Text }
+
+fn main() {
+  entries = [
+    Entry { outcome: :disqualified("R10"), boat: "Gannet" },
+    Entry { outcome: :finished(Descending(u8(3)), 2_405_000), boat: "Skua" },
+    Entry { outcome: :did_not_finish, boat: "Puffin" },
+    Entry { outcome: :finished(Descending(u8(4)), 3_120_000), boat: "Tern" },
+  ]
+
+  keys = entries.map(entry => encode(entry)).sorted()
+  boats = keys.map(key => decode<Entry>(key).boat)
+  Console.print(boats.join(" "))  // Tern Skua Puffin Gannet
+}
+```
+
+- **Adding a case at the end keeps your stored keys valid. Reordering cases doesn't,** and nor does adding or removing an earlier one, since a key holds its case's position and not its name.
+- To reverse all of one case's values, mark the case, as in `Score is Sortable { scored as :descending }`. It keeps its position.
+- An absent value comes after every present one. **For "most laps first, absent last", use `Descending<u8>?`,** with the Descending inside the optional. `Descending<u8?>` puts absent first, and so does marking a `u8?` field `as :descending`.
+
+## Ties in a series
+
+A list sorts item by item, and comes before a longer one that starts with it. Here Tern and Skua both have 7 points.
+
+```stet
+import club/regatta_keys { decode, encode }
+
+data Standing { points: Int, places: List<u16>, boat: Text }
+
+// With each boat's best places first, whoever has more wins takes a tie, and then more seconds.
+fn standing(boat: Str, places: [u16]) -> Standing {
+  Standing { points: places.sum(), places: places.sorted(), boat }
+}
+
+fn main() {
+  standings = [
+    standing("Skua", [3, 1, 3]),
+    standing("Tern", [4, 2, 1]),
+    standing("Puffin", [2, 4, 2]),
+  ]
+
+  keys = standings.map(boat => encode(boat)).sorted()
+  boats = keys.map(key => decode<Standing>(key).boat)
+  Console.print(boats.join(" "))  // Tern Skua Puffin
+}
+```
 
 ## The format
 
@@ -67,7 +127,11 @@ Going through a record's fields uses Stet's *parts*, which are still experimenta
 | Signed integer | Its type's 1, 2, 4 or 8 bytes, most significant first, with the sign bit flipped |
 | Unsigned integer | The same, with nothing flipped |
 | String | Its bytes, with `00` written as `01 01` and `01` as `01 02`, and then the terminator `00`. Text is UTF-8, so it sorts by code point |
-| Descending field | Its ascending bytes, all inverted, including the terminator |
+| Boolean | `00` for false, and `01` for true |
+| Optional | `00` and then the value, or `01` alone if it's absent |
+| Choice | The case's position in one byte, from `00`, and then its values |
+| List | `01` before each item, and `00` at the end. But a list of u8s is a string, even if they're refined, distinct, boxed or frozen. One of signed or descending bytes isn't |
+| Descending field | Its ascending bytes, all inverted, including any terminator or marker. So the last case, an absent value and the longer list come first |
 | Record or tuple | Its fields, one after another |
 
 So a J70 that sailed 3 laps in 258 ms is `4a 37 30 00`, `7f ff ff ff ff ff ff fc`, `80 00 00 00 00 00 01 02`. The key of a tuple's first few fields is a prefix of just the keys that have those fields, which suits a range scan.
@@ -83,7 +147,9 @@ bench/archive.stet times five million invented results, alone and inside a recor
 | `encode`, keeping every key | 95 ms (135) | 165 ms (350) |
 | `decode` each of those | 65 ms (120) | 135 ms (310) |
 
-That drops each value once it's been read. Keeping five million decoded results, as test/millions.stet does, takes about 0.2 s. A decoded string of under 32 bytes usually holds 32, since that's faster than fitting it. Strings that have `00` or `01` in them take a slower path.
+That drops each value once it's been read. Keeping five million decoded results, as test/millions.stet does, takes about 0.2 s. A decoded string of under 32 bytes usually holds 32, since that's faster than fitting it. Strings that have `00` or `01` in them take a slower path, and so do lists of refined or distinct bytes.
+
+test/millions.stet also appends and decodes five million results that each hold a choice, in about 0.4 s in all, and a million standings of ten places, in about 0.1 s.
 
 ## What's proved, and what's tested
 
@@ -101,12 +167,14 @@ These are proved for every input, short of running out of memory. proved.stet st
 
 Only tested:
 - The order and round trip of other tuples, records, refined and distinct types, and of a Box or a Frozen (tests/tuples.tests).
-- That decoding doesn't compile for a type that contains itself, or whose rule can see a skipped field (test/refused_types.sh).
+- The order and round trip of choices, optionals, booleans and lists, however they nest (tests/nesting.tests).
+- That nothing compiles for a type that contains itself or has over 256 cases, and that decoding doesn't if a rule can see a skipped field (test/refused_types.sh).
 - The reason and offset of each refusal. For strings they're compared with a plain version, with the awkward bytes at every place in a block of 64.
 - That appending allocates nothing if the key fits, and that `encode` allocates once (tests/memory.tests).
-- That five million results encode and decode within two seconds in all, in the best of three rounds (test/speed.sh). The timings above were measured by hand, and a slowdown that stays within that limit fails no test.
-- That an outside program with a wide record can add this package and release (test/caller.sh).
+- That five million results encode and decode within two seconds in all, with or without a choice, and so do a million standings, each in the best of three rounds (test/speed.sh). The timings above were measured by hand, and a slowdown that stays within that limit fails no test.
+- That an outside program with a wide record and nested lists can add this package and release (test/caller.sh).
 - That its `claim never panics` catches a `where` that can panic (test/panicking_rule.sh).
+- That the examples on this page print what they say (test/readme.sh).
 
 A `where` on one of your types is checked at run time, on each value that's decoded.
 
