@@ -181,8 +181,11 @@ pub inline fn put_string_byte(edit out: List<u8>, byte: u8, order: Order) {
   }
 }
 
-// The number of bytes that these take inside a string's field.
-pub fn escaped_size(bytes: [u8]) -> Int { bytes.size + bytes.count(byte => byte <= escape) }
+// Returns the offset that follows these first bytes of a string that was read from `start`.
+pub fn offset_after(start: Size, bytes: [u8]) -> Size {
+  escapes = bytes.count(byte => byte <= escape)
+  Size.of(start + bytes.size + escapes) else panic("the string was read from inside the input")
+}
 
 pub type Reader { input: [u8], pub readonly at: Size } where at <= input.size
 

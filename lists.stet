@@ -106,7 +106,7 @@ every other Sortable is Item {
         invariant items_key(items, order) == scheme.escaped(string[..at], order)
 
         item = Self.from_key_byte(byte)
-          else fail Malformed.broken_rule(start + fields.escaped_size(string[..at]))
+          else fail Malformed.broken_rule(fields.offset_after(start, string[..at]))
 
         items.push(item)
       }
