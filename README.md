@@ -156,18 +156,20 @@ test/millions.stet also appends and decodes five million results that each hold 
 These are proved for every input, short of running out of memory. proved.stet states them about the real calls, and scheme.stet has the format that the fast code is proved to follow.
 - **Ranking.** Keys put `RaceResult`s in order by class, then by most laps, then by lowest corrected time. Two different results never share a key, and `Descending` reverses the whole ranking.
 - **A result's round trip.** It decodes to itself, whether it's alone or in a buffer with any bytes before and after it.
-- **Each type of field.** The key of any integer, Text or `List<u8>` sorts as its value does, or the other way if it's descending, and decodes to that value. A borrowed string has the key of an owned one.
+- **Each plain field.** The key of any integer, Bool, Text or `List<u8>` sorts as its value does, or the other way if it's descending, and decodes to that value. A borrowed string has the key of an owned one.
 - **Types with rules.** A Text of 1 to 40 bytes and a distinct u32 each sort and decode in that way too. One sample record, with two u8s, a `where` about them and a skipped field, decodes to itself with that field at its default.
 - **The hard cases together.** A `(Descending<Text>, List<u8>, Int)` sorts field by field and decodes to itself. That covers negative numbers, zero bytes, and a descending string that's a prefix of another.
-- **The format.** `encode` gives the bytes in the table above, and `append` adds just those, leaving the buffer's earlier bytes alone. That's for a lone string, a tuple with every type of field in either order, and a record that holds results and has refined, distinct and skipped fields.
-- **Refusals.** Bytes that `decode` or `decode_first` accepts encode back to themselves, and no bytes make either one panic or hang. That's for a `RaceResult`, the two tuples above, and the record that holds results.
-- **Encoding ends.** It doesn't panic or hang for a `RaceResult`, or for a descending tuple with every type of field. The other proofs about keys are for calls that return.
+- **Choices and optionals.** An Outcome like the one above, a choice with a descending case and a `u16?` each sort as this page says, in either direction, and decode to themselves. A boat that finished comes before one that didn't, whatever follows the outcomes in their keys.
+- **Ties.** A `List<u16>` sorts item by item, in either direction. That a list decodes to itself is only tested, unless it's a `List<u8>`.
+- **The format.** `encode` gives the bytes in the table above, and `append` adds just those, leaving the buffer's earlier bytes alone. That's for a lone string, a tuple with every type of integer and string in either order, a record that holds results and has refined, distinct and skipped fields, and a season in either order. A season has a Bool, and lists of optional outcomes, of lists and of refined bytes.
+- **Refusals.** Bytes that `decode` or `decode_first` accepts encode back to themselves, and no bytes make either one panic or hang. That's for a `RaceResult`, the two tuples above, the record that holds results, and a season in either order.
+- **Encoding ends.** It doesn't panic or hang for a `RaceResult`, a season, or a descending tuple with every type of integer and string. The other proofs about keys are for calls that return.
 
 **The proofs stop at those types.** Your own record or tuple goes through the same code, but nothing is proved about it unless you write a claim.
 
 Only tested:
 - The order and round trip of other tuples, records, refined and distinct types, and of a Box or a Frozen (tests/tuples.tests).
-- The order and round trip of choices, optionals, booleans and lists, however they nest (tests/nesting.tests).
+- The order and round trip of other choices, optionals and lists, and of ones that nest or have fields after them (tests/nesting.tests).
 - That nothing compiles for a type that contains itself or has over 256 cases, and that decoding doesn't if a rule can see a skipped field (test/refused_types.sh).
 - The reason and offset of each refusal. For strings they're compared with a plain version, with the awkward bytes at every place in a block of 64.
 - That appending allocates nothing if the key fits, and that `encode` allocates once (tests/memory.tests).

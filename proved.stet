@@ -1,6 +1,8 @@
 // Laws about whole calls. This file has no "pub module" line, so the package's users can't import
 // it.
-import ./regatta_keys { Descending, RaceResult, Sortable, append, decode, decode_first, encode }
+import ./regatta_keys {
+  Descending, Order, RaceResult, Sortable, append, decode, decode_first, encode,
+}
 import ./scheme
 
 // A tuple that has the spec's hard cases: a descending string, zero bytes and a signed number.
@@ -38,7 +40,7 @@ pub fn decode_result(key: [u8]) -> RaceResult {
   decode<RaceResult>(key)
 }
 
-// Nor can they crash or hang either way of decoding, with any type of field in either order.
+// Nor can they crash or hang either way of decoding, with any integer or string in either order.
 pub fn any_bytes_are_safe_to_decode(bytes: [u8]) {
   claim never panics
   claim terminates
@@ -306,4 +308,173 @@ pub fn only_a_skipped_field_is_lost(races: Races) -> Bool {
   claim succeeds and result
 
   decode<Races>(encode(races)) == Races { ..races, remark: "" }
+}
+
+// These stand for a caller's choices, optionals, booleans and lists.
+
+pub type Outcome =
+  | finished(laps: Descending<u8>, time: u32)
+  | did_not_finish
+  | did_not_start
+  | disqualified(rule: Text)
+
+pub type Score = scored(u8) | unscored
+
+pub Score is Sortable { scored as :descending }
+
+pub type Digit = u8 where it < 10
+pub type Places = List<u16>
+
+pub data Season { is_over: Bool, races: List<Outcome?>, discards: List<Places>, code: List<Digit> }
+
+pub fn any_bytes_are_safe_to_decode_as_a_season(bytes: [u8]) {
+  claim never panics
+  claim terminates
+
+  decode_both_ways<Season>(bytes)
+  decode_both_ways<Descending<Season>>(bytes)
+}
+
+pub fn any_season_is_safe_to_encode(season: Season, edit out: List<u8>) {
+  claim never panics
+  claim terminates
+
+  append(edit out, season)
+  _ = encode(season)
+}
+
+pub fn seasons_are_in_the_format(earlier: [u8], season: Season) {
+  _ = write_both_ways(earlier, season)
+  _ = write_both_ways(earlier, Descending(season))
+}
+
+pub fn only_keys_of_seasons_are_accepted(bytes: [u8]) -> Bool {
+  claim result
+
+  accepts_only_keys<Season>(bytes) and accepts_only_keys<Descending<Season>>(bytes)
+}
+
+// True if the keys put `a` first just when it's ahead, and descending keys then put it last.
+fn sorts_as<T: Sortable + Owned + Copy>(a: T, b: T, is_ahead: Bool) -> Bool {
+  (encode(a) < encode(b)) == is_ahead
+    and (encode(Descending(b)) < encode(Descending(a))) == is_ahead
+}
+
+pub fn booleans_sort_and_survive(a: Bool, b: Bool) -> Bool {
+  claim succeeds and result
+
+  sorts_as(a, b, b and not a) and survives(a)
+}
+
+pub fn optionals_sort(a: u16?, b: u16?) -> Bool {
+  claim result
+
+  is_ahead = match (a, b) {
+    (some(x), some(y)) => x < y
+    (some(_), none) => true
+    (none, _) => false
+  }
+
+  sorts_as(a, b, is_ahead)
+}
+
+pub fn optional_survives(time: u16?) -> Bool {
+  claim succeeds and result
+
+  survives(time)
+}
+
+pub fn a_descending_case_keeps_its_position(a: Score, b: Score) -> Bool {
+  claim succeeds and result
+
+  is_ahead = match (a, b) {
+    (:scored(x), :scored(y)) => x > y
+    (:scored(_), :unscored) => true
+    (:unscored, _) => false
+  }
+
+  sorts_as(a, b, is_ahead) and survives(a)
+}
+
+fn is_better(a: Outcome, b: Outcome) -> Bool {
+  match (a, b) {
+    (:finished(laps_a, time_a), :finished(laps_b, time_b)) =>
+      laps_a.value > laps_b.value or (laps_a == laps_b and time_a < time_b)
+    (:finished(_, _), _) => true
+    (:did_not_finish, :did_not_start | :disqualified(_)) => true
+    (:did_not_start, :disqualified(_)) => true
+    (:disqualified(rule_a), :disqualified(rule_b)) => rule_a < rule_b
+    else => false
+  }
+}
+
+pub fn outcomes_are_ranked(a: Outcome, b: Outcome) -> Bool {
+  claim result
+
+  proof outcomes_keep_their_order(a, b, :ascending)
+  proof outcomes_keep_their_order(b, a, :descending)
+  sorts_as(a, b, is_better(a, b))
+}
+
+proof fn outcomes_keep_their_order(a: Outcome, b: Outcome, order: Order) {
+  claim Sortable.key<Outcome>(a, order).less(Sortable.key<Outcome>(b, order))
+    == if order is :ascending { is_better(a, b) } else { is_better(b, a) }
+
+  // Keys of one case have the same first byte, so the rest decides.
+  if a is :disqualified(rule_a) and b is :disqualified(rule_b) {
+    scheme.strings_keep_their_order(rule_a, rule_b)
+    prove Sortable.key<Outcome>(a, order)[1..] == scheme.string_field(rule_a, order)
+    prove Sortable.key<Outcome>(b, order)[1..] == scheme.string_field(rule_b, order)
+    less_past(Sortable.key<Outcome>(a, order), Sortable.key<Outcome>(b, order), 1)
+  } else if a is :finished(laps_a, time_a) and b is :finished(laps_b, time_b) {
+    prove Sortable.key<Outcome>(a, order)[1..] == laps_a.key(order) + time_a.key(order)
+    prove Sortable.key<Outcome>(b, order)[1..] == laps_b.key(order) + time_b.key(order)
+    less_past(Sortable.key<Outcome>(a, order), Sortable.key<Outcome>(b, order), 1)
+  }
+}
+
+// However slowly a boat finished, and whatever follows in the keys, it beats one that didn't.
+pub fn no_boat_gains_by_not_finishing(
+  a: Outcome,
+  b: Outcome,
+  after_a: [u8],
+  after_b: [u8],
+) -> Bool {
+  require a is :finished(_, _), b is not :finished(_, _)
+  claim result
+
+  encode(a) + after_a < encode(b) + after_b
+}
+
+pub fn outcome_survives(outcome: Outcome) -> Bool {
+  claim succeeds and result
+
+  survives(outcome)
+}
+
+pub fn places_break_ties(a: Places, b: Places) -> Bool {
+  claim result
+
+  proof places_keep_their_order(a, b)
+  sorts_as(a, b, a < b)
+}
+
+proof fn places_keep_their_order(a: [u16], b: [u16]) {
+  claim Sortable.key(a, :ascending).less(Sortable.key(b, :ascending)) == (a < b)
+  claim Sortable.key(b, :descending).less(Sortable.key(a, :descending)) == (a < b)
+
+  first_place_comes_first(a, :ascending)
+  first_place_comes_first(b, :ascending)
+  first_place_comes_first(a, :descending)
+  first_place_comes_first(b, :descending)
+  if a.size > 0 and b.size > 0 { places_keep_their_order(a[1..], b[1..]) }
+}
+
+proof fn first_place_comes_first(places: [u16], order: Order) {
+  claim Sortable.key(places, order)
+    == if places.first() is some(place) {
+      scheme.tag_field(1, order) + place.key(order) + Sortable.key(places[1..], order)
+    } else {
+      scheme.tag_field(0, order)
+    }
 }
