@@ -57,6 +57,19 @@ pub trait Sortable reads, builds {
   internal key_byte(self) -> u8? { none }
   internal from_key_byte(_byte: u8) -> Self? { none }
 
+  // A line has to be for every List, so the items' type chooses the code. Only u8 has its own.
+  internal spec list_key(items: [Self], order: Order) -> [u8] {
+    items_key(items, order) + scheme.tag_field(0, order)
+  }
+
+  internal write_list_key(items: [Self], edit out: List<u8>, order: Order) {
+    write_items(items, edit out, order)
+  }
+
+  internal read_list_key(edit reader: Reader, order: Order) -> List<Self> fails Malformed {
+    read_items<Self>(edit reader, order)
+  }
+
   else "A key's field can be an integer, a Bool, a string, or a record, tuple, variant, optional or list of those."
 }
 
@@ -583,4 +596,27 @@ u8 is Sortable {
   inline fn key_is_a_byte() -> Bool { true }
   inline fn key_byte(self) -> u8? { self }
   inline fn from_key_byte(byte: u8) -> u8? { byte }
+
+  // Plain bytes go a block at a time.
+  spec fn list_key(items: [u8], order: Order) -> [u8] { scheme.string_field(items, order) }
+
+  inline fn write_list_key(items: [u8], edit out: List<u8>, order: Order) {
+    claim out == old out + scheme.string_field(items, order)
+
+    fields.put_string(edit out, items, order)
+  }
+
+  inline fn read_list_key(edit reader: Reader, order: Order) -> List<u8> {
+    claim if succeeds {
+      reader.is_past(scheme.string_field(result, order), old reader)
+    }
+
+    claim every string: List<u8> {
+      if (old reader).is_before(scheme.string_field(string, order)) {
+        succeeds and result == string
+      }
+    }
+
+    reader.string(order)
+  }
 }

@@ -91,3 +91,14 @@ test "a list of refined bytes has to be a string before its rule is tested" {
   expect decode<(u8, List<Digit>)>(hex("07 05 0a")) fails :truncated(1)
   expect decode<(u8, List<Digit>)>(hex("07 0a 01 03 00")) fails :bad_escape(2)
 }
+
+data Page<T> { items: List<T>, last: T? }
+Page<T: Sortable> is Sortable { items as :descending }
+
+fn round_trip<T: Sortable + Owned>(items: [T]) -> List<T> { decode<List<T>>(encode(items)) }
+
+test "generic code needs nothing but Sortable to put its items in a list" {
+  expect encode(Page<u8> { items: [1], last: none }) == hex("fe fd ff 01")
+  expect encode(Page<i8> { items: [1], last: none }) == hex("fe 7e ff 01")
+  expect round_trip([u16(1), 2]) == [1, 2]
+}
