@@ -8,6 +8,22 @@ pub spec fn integer_field(rank: Int, width: Width, order: Order) -> [u8] {
   big_endian_bytes(if order is :ascending { rank } else { pow256(width) - 1 - rank }, width)
 }
 
+// Takes a float's IEEE 754 bits. Those of -0.0 are the sign bit alone, and it has the field of 0.0.
+pub spec fn float_field(bits: Int, width: Width, order: Order) -> [u8] {
+  require 0 <= bits < pow256(width)
+
+  sign_bit = pow256(width) / 2
+  rank = if bits > sign_bit {
+    pow256(width) - 1 - bits
+  } else if bits == sign_bit {
+    sign_bit
+  } else {
+    sign_bit + bits
+  }
+
+  integer_field(rank, width, order)
+}
+
 pub spec fn tag_field(tag: u8, order: Order) -> [u8] { [stored(tag, order)] }
 
 pub spec fn string_field(string: [u8], order: Order) -> [u8] {

@@ -69,3 +69,13 @@ test "appending choices, optionals and lists allocates nothing if the key just f
     append(edit buffer, Descending(value[..]))
   }) == 0
 }
+
+test "a key of floats takes one allocation, and none if it's appended and just fits" {
+  value = List.filled(each(0..=16), (1.025, Descending(F32(-0.004)), Box.of(F64.nan())))
+  size = encode(value).size
+  expect sim.bytes_allocated(() => { _ = encode(value) }) == size.round_up(16)
+
+  var buffer = List<u8>()
+  buffer.reserve_exact(size)
+  expect sim.bytes_allocated(() => append(edit buffer, value)) == 0
+}
