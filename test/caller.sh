@@ -1,5 +1,5 @@
 #!/bin/sh
-# An outside program with a wide record, a skipped field and nested lists has to be able to release.
+# An outside program with a wide record, a skipped field, nested lists and floats has to release.
 # A claim in the wrong place can pass our own proofs, and be false or too slow to prove for its types.
 set -eu
 
@@ -40,7 +40,20 @@ fn read_series(key: [u8]) -> Series {
   decode<Series>(key)
 }
 
+type Rating = F32 where 0.5 <= it <= 2.0
+data Handicap { rating: Rating, adjustments: List<F64>, previous: F64? }
+Handicap is Sortable { rating as :descending }
+
+fn read_handicap(key: [u8]) -> Handicap {
+  claim never panics
+
+  decode<Handicap>(key)
+}
+
 fn main() {
+  handicap = Handicap { rating: 1.025, adjustments: [-0.004, 0.0], previous: 1.029 }
+  if read_handicap(encode(handicap)) != handicap { panic("the handicap changed") }
+
   result = RaceResult { class: "J70", laps: 3, corrected_ms: 258 }
   day: Day = (result, result, result)
   entry = Entry { boat: "Tern", sail: 7, saturday: day, sunday: day, tag: [0, 1] }

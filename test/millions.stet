@@ -1,6 +1,6 @@
-// Times encoding and decoding invented results, outcomes and standings, and checks the answers. Its
-// argument, if it has one, is how many milliseconds each kind may take. speed.sh gives that to an
-// optimized build.
+// Times encoding and decoding invented results, outcomes, ratings and standings, and checks the
+// answers. Its argument, if it has one, is how many milliseconds each kind may take. speed.sh gives
+// that to an optimized build.
 import random
 import regatta_keys { Descending, RaceResult, Sortable, append, decode }
 
@@ -63,6 +63,23 @@ fn Outcome.rank(self) -> (Int, Int, u32, Str) {
 
 fn outcome_is_ahead(a: (Text, Outcome), b: (Text, Outcome)) -> Bool {
   (a.0[..], a.1.rank()) < (b.0[..], b.1.rank())
+}
+
+data Rated { rating: F64, adjustment: F32, result: RaceResult }
+
+fn invented_ratings() -> List<Rated> {
+  var rng = random.new(4)
+  invented_results().map(result => Rated {
+    rating: F64(rng.between(800, 1200)) / 1000.0,
+    adjustment: F32(rng.between(-1, 1)) * F32(rng.below(10)) / 1000.0,  // Some of these are -0.0.
+    result,
+  })
+}
+
+fn rated_is_ahead(a: Rated, b: Rated) -> Bool {
+  if a.rating != b.rating { return a.rating < b.rating }
+  if a.adjustment != b.adjustment { return a.adjustment < b.adjustment }
+  result_is_ahead(a.result, b.result)
 }
 
 // Each standing is a boat's points, and then its places.
@@ -133,6 +150,7 @@ fn main() {
     Env.args().first().map(ms => Duration.from_ms(ms.to_int() else panic("the limit is a number")))
   check_speed(limit, () => timed_round_trip("results", invented_results(), result_is_ahead))
   check_speed(limit, () => timed_round_trip("outcomes", invented_outcomes(), outcome_is_ahead))
+  check_speed(limit, () => timed_round_trip("ratings", invented_ratings(), rated_is_ahead))
 
   // The second of these shows that a list has no limit on its length.
   for (boats, races) in [(1_000_000, 10), (2, 5_000_000)] {
