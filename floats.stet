@@ -17,6 +17,11 @@ F64 is Sortable {
 
   inline fn read(edit reader: Reader, order: Order) -> F64 {
     claim if succeeds { reader.is_past(result.key(order), old reader) }
+    claim every written: F64 {
+      if (old reader).is_before(written.key(order)) {
+        succeeds and if written.is_nan() { result.is_nan() } else { result == written }
+      }
+    }
 
     start = reader.at
     rank = reader.integer(8, order)
@@ -42,6 +47,11 @@ F32 is Sortable {
 
   inline fn read(edit reader: Reader, order: Order) -> F32 {
     claim if succeeds { reader.is_past(result.key(order), old reader) }
+    claim every written: F32 {
+      if (old reader).is_before(written.key(order)) {
+        succeeds and if written.is_nan() { result.is_nan() } else { result == written }
+      }
+    }
 
     start = reader.at
     rank = u32.wrap(reader.integer(4, order))

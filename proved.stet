@@ -478,3 +478,83 @@ proof fn first_place_comes_first(places: [u16], order: Order) {
       scheme.tag_field(0, order)
     }
 }
+
+// However close two numbers are, the lower comes first, and only equal ones share a key. A NaN
+// comes after them all.
+
+pub fn f64s_sort(a: F64, b: F64) -> Bool {
+  claim result
+
+  sorts_as(a, b, a < b or (b.is_nan() and not a.is_nan()))
+}
+
+pub fn f32s_sort(a: F32, b: F32) -> Bool {
+  claim result
+
+  sorts_as(a, b, a < b or (b.is_nan() and not a.is_nan()))
+}
+
+// No digit is lost, and a NaN is still a NaN.
+
+pub fn f64_survives(number: F64) -> Bool {
+  claim succeeds and result
+
+  (up, down) = round_trips(number)
+  if number.is_nan() { up.is_nan() and down.is_nan() } else { up == number and down == number }
+}
+
+pub fn f32_survives(number: F32) -> Bool {
+  claim succeeds and result
+
+  (up, down) = round_trips(number)
+  if number.is_nan() { up.is_nan() and down.is_nan() } else { up == number and down == number }
+}
+
+// Returns what a value's ascending and descending keys decode to.
+fn round_trips<T: Sortable + Owned + Copy>(value: T) -> (T, T) {
+  (decode<T>(encode(value)), decode<Descending<T>>(encode(Descending(value))).value)
+}
+
+// The sign of a zero never puts one boat ahead of another.
+pub fn equal_numbers_leave_the_order_to_the_next_field(a: (F64, u32), b: (F64, u32)) -> Bool {
+  require not a.0.is_nan(), not b.0.is_nan()
+  claim result
+
+  sorts_as(a, b, a < b)
+}
+
+// These stand for a caller's ratings.
+
+pub type Rating = F32 where 0.5 <= it <= 2.0
+pub data Handicap { rating: Rating, previous: F32?, adjustments: List<F64> }
+
+pub fn rating_survives(rating: Rating) -> Bool {
+  claim succeeds and result
+
+  survives<Rating>(rating)
+}
+
+pub fn handicaps_are_safe_to_encode_and_decode(
+  handicap: Handicap,
+  bytes: [u8],
+  edit out: List<u8>,
+) {
+  claim never panics
+  claim terminates
+
+  append(edit out, handicap)
+  _ = encode(handicap)
+  decode_both_ways<Handicap>(bytes)
+  decode_both_ways<Descending<Handicap>>(bytes)
+}
+
+pub fn handicaps_are_in_the_format(earlier: [u8], handicap: Handicap) {
+  _ = write_both_ways(earlier, handicap)
+  _ = write_both_ways(earlier, Descending(handicap))
+}
+
+pub fn only_keys_of_handicaps_are_accepted(bytes: [u8]) -> Bool {
+  claim result
+
+  accepts_only_keys<Handicap>(bytes) and accepts_only_keys<Descending<Handicap>>(bytes)
+}
