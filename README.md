@@ -50,7 +50,7 @@ fn main() {
 }
 ```
 
-- A field can be an Int, i8 to i32, u8 to u64, a Bool, a Text, or a record, tuple, choice (a variant), optional or List of fields. Any of them can be a whole key. A Str or a `[T]` can be encoded, and is decoded as a Text or a `List<T>`. Other types, such as floats and Maps, don't compile.
+- A field can be an Int, i8 to i32, u8 to u64, an F64, an F32, a Bool, a Text, or a record, tuple, choice (a variant), optional or List of fields. Any of them can be a whole key. A Str or a `[T]` can be encoded, and is decoded as a Text or a `List<T>`. Other types, such as Maps, don't compile.
 - A refined or distinct type has the key of the type beneath it, and a Box or a Frozen has that of what it holds. Decoding refuses a value that breaks its type's `where`.
 - **Your `where` runs on whatever the bytes hold, and if it panics, so does decoding.** `Int where it.abs() < 100` overflows on eight zero bytes, which are the key of the lowest Int, while `-100 < it < 100` refuses them. If keys come from outside, put `claim never panics` on your function that decodes them, and `stet prove` won't pass such a rule.
 - A type that contains itself has no keys, and nor has a choice of more than 256 cases. Encoding or decoding one doesn't compile.
@@ -120,12 +120,42 @@ fn main() {
 }
 ```
 
+## Handicap ratings
+
+An F64 or an F32 sorts by its value, from minus infinity to infinity, and keeps every digit.
+
+```stet
+import club/regatta_keys { decode, encode }
+
+type Rating = F64 where 0.5 <= it <= 2.0
+
+data Boat { rating: Rating, name: Text }
+
+fn main() {
+  fleet = [
+    Boat { rating: 1.025, name: "Tern" },
+    Boat { rating: 1.0251, name: "Auk" },
+    Boat { rating: 0.95, name: "Puffin" },
+    Boat { rating: 1.025, name: "Skua" },
+  ]
+
+  keys = fleet.map(boat => encode(boat)).sorted()
+  lines = keys.map(key => decode<Boat>(key)).map(boat => "{boat.name} {boat.rating}")
+  Console.print(lines.join("; "))  // Puffin 0.95; Skua 1.025; Tern 1.025; Auk 1.0251
+}
+```
+
+- **-0.0 has the key of 0.0, and is decoded as 0.0.** The two are equal, so the next field breaks their tie. Don't write a `where` that allows -0.0 and not 0.0, such as `1.0 / it < 0.0`, since it would refuse that key.
+- **Every NaN has one key, which comes after infinity,** and so first in a descending field. It's decoded as a NaN. A range such as Rating's keeps NaNs out.
+- Bytes that spell -0.0 or any other NaN aren't a key. They're `broken_rule` at the number's start, as is a number that breaks your `where`. A key that ends inside a number is `truncated` there.
+
 ## The format
 
 | Field | Bytes |
 |-|-|
 | Signed integer | Its type's 1, 2, 4 or 8 bytes, most significant first, with the sign bit flipped |
 | Unsigned integer | The same, with nothing flipped |
+| Float | Its 8 or 4 IEEE 754 bytes, most significant first. A positive number has its sign bit flipped, and a negative one has every bit inverted, so the F32 1.25 is `bf a0 00 00`, and -2.5 is `3f df ff ff`. Either zero is `80` and then zeros. A NaN is `ff f8` as an F64 or `ff c0` as an F32, and then zeros |
 | String | Its bytes, with `00` written as `01 01` and `01` as `01 02`, and then the terminator `00`. Text is UTF-8, so it sorts by code point |
 | Boolean | `00` for false, and `01` for true |
 | Optional | `00` and then the value, or `01` alone if it's absent |
@@ -149,7 +179,7 @@ bench/archive.stet times five million invented results, alone and inside a recor
 
 That drops each value once it's been read. Keeping five million decoded results, as test/millions.stet does, takes about 0.2 s. A decoded string of under 32 bytes usually holds 32, since that's faster than fitting it. Strings that have `00` or `01` in them take a slower path, and so do lists of refined or distinct bytes.
 
-test/millions.stet also appends and decodes five million results that each hold a choice, in about 0.4 s in all, and a million standings of ten places, in about 0.1 s.
+test/millions.stet also appends and decodes five million results that each hold a choice, in about 0.4 s in all, five million that each hold a rating and its adjustment, in about 0.6 s, and a million standings of ten places, in about 0.1 s.
 
 ## What's proved, and what's tested
 
@@ -161,20 +191,22 @@ These are proved for every input, short of running out of memory. proved.stet st
 - **The hard cases together.** A `(Descending<Text>, List<u8>, Int)` sorts field by field and decodes to itself. That covers negative numbers, zero bytes, and a descending string that's a prefix of another.
 - **Choices and optionals.** An Outcome like the one above, a choice with a descending case and a `u16?` each sort as this page says, in either direction, and decode to themselves. A boat that finished comes before one that didn't, whatever follows the outcomes in their keys.
 - **Ties.** A `List<u16>` sorts item by item, in either direction. That a list decodes to itself is only tested, unless it's a `List<u8>`.
-- **The format.** `encode` gives the bytes in the table above, and `append` adds just those, leaving the buffer's earlier bytes alone. That's for a lone string, a tuple with every type of integer and string in either order, a record that holds results and has refined, distinct and skipped fields, and a season in either order. A season has a Bool, and lists of optional outcomes, of lists and of refined bytes.
-- **Refusals.** Bytes that `decode` or `decode_first` accepts encode back to themselves, and no bytes make either one panic or hang. That's for a `RaceResult`, the two tuples above, the record that holds results, and a season in either order.
-- **Encoding ends.** It doesn't panic or hang for a `RaceResult`, a season, or a descending tuple with every type of integer and string. The other proofs about keys are for calls that return.
+- **Ratings.** A lower F64 or F32 comes before a higher one, however close they are, or after it if they're descending. Equal numbers share a key, and so do NaNs, which count as highest. Each number decodes to an equal one, and a NaN to a NaN. An F32 that must be from 0.5 to 2 decodes to itself too, and an `(F64, u32)` with no NaN sorts field by field, even with zeros of both signs.
+- **The format.** `encode` gives the bytes in the table above, and `append` adds just those, leaving the buffer's earlier bytes alone. That's for a lone string, a tuple with every type of integer and string in either order, a record that holds results and has refined, distinct and skipped fields, and a season or a handicap in either order. A season has a Bool, and lists of optional outcomes, of lists and of refined bytes. A handicap has a refined F32, an optional one and a list of F64s.
+- **Refusals.** Bytes that `decode` or `decode_first` accepts encode back to themselves, and no bytes make either one panic or hang. That's for a `RaceResult`, the two tuples above, the record that holds results, and a season or a handicap in either order.
+- **Encoding ends.** It doesn't panic or hang for a `RaceResult`, a season, a handicap, or a descending tuple with every type of integer and string. The other proofs about keys are for calls that return.
 
 **The proofs stop at those types.** Your own record or tuple goes through the same code, but nothing is proved about it unless you write a claim.
 
 Only tested:
 - The order and round trip of other tuples, records, refined and distinct types, and of a Box or a Frozen (tests/tuples.tests).
 - The order and round trip of other choices, optionals and lists, and of ones that nest or have fields after them (tests/nesting.tests).
+- The order and round trip of floats inside other types (tests/floats.tests).
 - That nothing compiles for a type that contains itself or has over 256 cases, and that decoding doesn't if a rule can see a skipped field (test/refused_types.sh).
 - The reason and offset of each refusal. For strings they're compared with a plain version, with the awkward bytes at every place in a block of 64.
 - That appending allocates nothing if the key fits, and that `encode` allocates once (tests/memory.tests).
-- That five million results encode and decode within two seconds in all, with or without a choice, and so do a million standings, each in the best of three rounds (test/speed.sh). The timings above were measured by hand, and a slowdown that stays within that limit fails no test.
-- That an outside program with a wide record and nested lists can add this package and release (test/caller.sh).
+- That five million results encode and decode within two seconds in all, with or without a choice or a rating, and so do a million standings, each in the best of three rounds (test/speed.sh). The timings above were measured by hand, and a slowdown that stays within that limit fails no test.
+- That an outside program with a wide record, nested lists and floats can add this package and release (test/caller.sh).
 - That its `claim never panics` catches a `where` that can panic (test/panicking_rule.sh).
 - That the examples on this page print what they say (test/readme.sh).
 
