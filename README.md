@@ -183,7 +183,7 @@ test/millions.stet also appends and decodes five million results that each hold 
 
 ## What's proved, and what's tested
 
-These are proved for every input, short of running out of memory. proved.stet states them about the real calls, and scheme.stet has the format that the fast code is proved to follow.
+These are proved for every value of the types that they name, short of running out of memory. proved.stet states them about the real calls. **The proofs stop at those types.** Your own record or tuple goes through the same code, but nothing is proved about it unless you write a claim.
 - **Ranking.** Keys put `RaceResult`s in order by class, then by most laps, then by lowest corrected time. Two different results never share a key, and `Descending` reverses the whole ranking.
 - **A result's round trip.** It decodes to itself, whether it's alone or in a buffer with any bytes before and after it.
 - **Each plain field.** The key of any integer, Bool, Text or `List<u8>` sorts as its value does, or the other way if it's descending, and decodes to that value. A borrowed string has the key of an owned one.
@@ -192,16 +192,27 @@ These are proved for every input, short of running out of memory. proved.stet st
 - **Choices and optionals.** An Outcome like the one above, a choice with a descending case and a `u16?` each sort as this page says, in either direction, and decode to themselves. A boat that finished comes before one that didn't, whatever follows the outcomes in their keys.
 - **Ties.** A `List<u16>` sorts item by item, in either direction. That a list decodes to itself is only tested, unless it's a `List<u8>`.
 - **Ratings.** A lower F64 or F32 comes before a higher one, however close they are, or after it if they're descending. Equal numbers share a key, and so do NaNs, which count as highest. Each number decodes to an equal one, and a NaN to a NaN. An F32 that must be from 0.5 to 2 decodes to itself too, and an `(F64, u32)` with no NaN sorts field by field, even with zeros of both signs.
-- **The format.** `encode` gives the bytes in the table above, and `append` adds just those, leaving the buffer's earlier bytes alone. That's for a lone string, a tuple with every type of integer and string in either order, a record that holds results and has refined, distinct and skipped fields, and a season or a handicap in either order. A season has a Bool, and lists of optional outcomes, of lists and of refined bytes. A handicap has a refined F32, an optional one and a list of F64s.
-- **Refusals.** Bytes that `decode` or `decode_first` accepts encode back to themselves, and no bytes make either one panic or hang. That's for a `RaceResult`, the two tuples above, the record that holds results, and a season or a handicap in either order.
-- **Encoding ends.** It doesn't panic or hang for a `RaceResult`, a season, a handicap, or a descending tuple with every type of integer and string. The other proofs about keys are for calls that return.
 
-**The proofs stop at those types.** Your own record or tuple goes through the same code, but nothing is proved about it unless you write a claim.
+The remaining proofs also use four sample types:
+
+| Sample | What it holds |
+|-|-|
+| Wide tuple | Every type of integer, a Text and a `List<u8>` |
+| Entry | Two results, and refined, distinct, descending and skipped fields |
+| Season | A Bool, and lists of optional outcomes, of lists and of refined bytes |
+| Handicap | A refined F32, an optional F32 and a list of F64s |
+
+- **The format.** `encode` gives the bytes in [the format](#the-format), and `append` adds just those, leaving the buffer's earlier bytes alone. That's for a lone string and the four samples. That a list of refined bytes counts as a string is only tested.
+- **Refusals.** `decode` and `decode_first` accept only real keys, and no bytes make either one panic or hang. That's for a `RaceResult`, a `(Descending<Text>, List<u8>, Int)` and the four samples. For the samples, it isn't proved that every real key is accepted.
+- **Encoding ends.** It doesn't panic or hang for a `RaceResult`, a season, a handicap or a descending wide tuple. The other proofs about keys are for calls that return.
+
+The proofs of the format and of refusals also cover a descending wide tuple, season or handicap.
 
 Only tested:
 - The order and round trip of other tuples, records, refined and distinct types, and of a Box or a Frozen (tests/tuples.tests).
 - The order and round trip of other choices, optionals and lists, and of ones that nest or have fields after them (tests/nesting.tests).
 - The order and round trip of floats inside other types (tests/floats.tests).
+- That a list of refined, distinct, boxed or frozen u8s has the key of a string (tests/lists.tests).
 - That nothing compiles for a type that contains itself or has over 256 cases, and that decoding doesn't if a rule can see a skipped field (test/refused_types.sh).
 - The reason and offset of each refusal. For strings they're compared with a plain version, with the awkward bytes at every place in a block of 64.
 - That appending allocates nothing if the key fits, and that `encode` allocates once (tests/memory.tests).
@@ -210,7 +221,7 @@ Only tested:
 - That its `claim never panics` catches a `where` that can panic (test/panicking_rule.sh).
 - That the examples on this page print what they say (test/readme.sh).
 
-A `where` on one of your types is checked at run time, on each value that's decoded.
+A `where` on one of your types is checked at run time, on each value that's decoded. A claim on your type isn't always: one that calls an ordinary method isn't checked, so a key could decode to a value that breaks it. `stet prove` and `stet release` reject a program in which that could happen, but `stet build` doesn't.
 
 ### Which processors that covers
 
