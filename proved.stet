@@ -558,3 +558,69 @@ pub fn only_keys_of_handicaps_are_accepted(bytes: [u8]) -> Bool {
 
   accepts_only_keys<Handicap>(bytes) and accepts_only_keys<Descending<Handicap>>(bytes)
 }
+
+// A shorter time, an earlier moment or a lower decimal comes first, and comes back exactly.
+
+pub type Thousandths = Decimal(3)
+pub type Factor = Decimal(3) where 0.5 <= it <= 2
+
+pub fn durations_sort_and_survive(a: Duration, b: Duration) -> Bool {
+  claim succeeds and result
+
+  keeps_order(a, b) and survives(a)
+}
+
+pub fn moments_sort_and_survive(a: Moment, b: Moment) -> Bool {
+  claim succeeds and result
+
+  keeps_order(a, b) and survives(a)
+}
+
+pub fn decimals_sort_and_survive(a: Thousandths, b: Thousandths) -> Bool {
+  claim succeeds and result
+
+  keeps_order(a, b) and survives(a)
+}
+
+pub fn refined_decimals_sort_and_survive(a: Factor, b: Factor) -> Bool {
+  claim succeeds and result
+
+  keeps_order<Factor>(a, b) and survives<Factor>(a)
+}
+
+pub fn times_and_decimals_have_the_keys_of_their_counts(
+  time: Duration,
+  start: Moment,
+  rating: Thousandths,
+) -> Bool {
+  claim result
+
+  encode(time) == encode(time.micros())
+    and encode(start) == encode(start.micros())
+    and encode(rating) == encode(rating.units)
+}
+
+// Stands for a caller's timed race.
+pub data Timing { corrected: Duration, start: Moment?, factor: Factor, changes: List<Thousandths> }
+
+pub fn timings_are_safe_to_encode_and_decode(timing: Timing, bytes: [u8], edit out: List<u8>) {
+  claim never panics
+  claim terminates
+
+  append(edit out, timing)
+  _ = encode(timing)
+  decode_both_ways<Timing>(bytes)
+  decode_both_ways<Descending<Timing>>(bytes)
+}
+
+pub fn timings_are_in_the_format(earlier: [u8], timing: Timing) {
+  _ = write_both_ways(earlier, timing)
+  _ = write_both_ways(earlier, Descending(timing))
+}
+
+// So a count that's out of range is never clamped to a time.
+pub fn only_keys_of_timings_are_accepted(bytes: [u8]) -> Bool {
+  claim result
+
+  accepts_only_keys<Timing>(bytes) and accepts_only_keys<Descending<Timing>>(bytes)
+}

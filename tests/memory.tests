@@ -79,3 +79,15 @@ test "a key of floats takes one allocation, and none if it's appended and just f
   buffer.reserve_exact(size)
   expect sim.bytes_allocated(() => append(edit buffer, value)) == 0
 }
+
+type Rating = Decimal(3)
+
+test "a key of times and decimals takes one allocation, and none if it's appended and just fits" {
+  value = List.filled(each(0..=16), (52m, Descending(Moment.epoch()), Rating.units(1025)))
+  size = encode(value).size
+  expect sim.bytes_allocated(() => { _ = encode(value) }) == size.round_up(16)
+
+  var buffer = List<u8>()
+  buffer.reserve_exact(size)
+  expect sim.bytes_allocated(() => append(edit buffer, value)) == 0
+}
