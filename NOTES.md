@@ -14,6 +14,7 @@
 6. Five million results encode and decode in a second or two, even if each holds a choice or a rating. So do a million standings of ten places each.
 7. The types that I already use keep their keys, their refusals and their speed.
 8. A lower rating comes before a higher one, however close they are, and no digit of either is lost.
+9. A shorter time, an earlier moment or a lower decimal comes first, and comes back exactly.
 
 ## Other rules
 - `RaceResult` accepts any Int for laps and for time. Whether a result makes sense is the caller's business.

@@ -16,7 +16,7 @@ import ./fields { Reader }
 import ./scheme
 import ./type_checks
 
-part floats, lists
+part floats, lists, times
 
 pub type Order = fields.Order
 pub type Malformed = fields.Malformed
@@ -70,7 +70,7 @@ pub trait Sortable reads, builds {
     read_items<Self>(edit reader, order)
   }
 
-  else "A key's field can be an integer, a float, a Bool, a string, or a record, tuple, variant, optional or list of those."
+  else "A key's field can be an integer, a float, a Decimal, a Duration, a Moment, a Bool, a string, or a record, tuple, variant, optional or list of those."
 }
 
 // One boat's result. Its key sorts by class, then by most laps, then by lowest corrected time.
