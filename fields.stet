@@ -3,6 +3,9 @@
 // No field's bytes are a prefix of those of another value of its type. So two keys first differ
 // inside the first field in which their tuples differ, and inverting that field reverses its order.
 
+// A caller that says this can't release if it reaches a `panic`, even one that never runs.
+must not panic
+
 import masks
 import ./scheme
 
