@@ -184,12 +184,6 @@ pub inline fn put_string_byte(edit out: List<u8>, byte: u8, order: Order) {
   }
 }
 
-// Returns the offset that follows these first bytes of a string that was read from `start`.
-pub fn offset_after(start: Size, bytes: [u8]) -> Size {
-  escapes = bytes.count(byte => byte <= escape)
-  Size.of(start + bytes.size + escapes) else panic("the string was read from inside the input")
-}
-
 pub type Reader { input: [u8], pub readonly at: Size } where at <= input.size
 
 pub fn Reader.new(input: [u8]) -> Reader { Reader { input, at: 0 } }
@@ -342,6 +336,16 @@ simd fn Reader.any_string(edit self, order: Order) -> List<u8> fails Malformed {
       return string
     }
   }
+}
+
+// Returns where one of the next string's bytes is stored, given its index in that string.
+pub fn Reader.offset_in_string(self, index: Size, order: Order) -> Size fails Malformed {
+  var reader = copy self
+  for _ in 0..index {
+    if u8.wrap(reader.integer(1, order)) == escape { _ = reader.integer(1, order) }
+  }
+
+  reader.at
 }
 
 // Reads a text field. A short one that's all ASCII needs no other check that it's UTF-8.

@@ -69,14 +69,14 @@ inline fn read_items<T: Sortable>(edit reader: Reader, order: Order) -> List<T> 
 
   var items = List<T>()
   if T.key_is_a_byte() {
-    start = reader.at
+    at_start = copy reader
     string = reader.string(order)
     items.reserve(string.size)
     for at, byte in string {
       invariant items_key(items, order) == scheme.escaped(string[..at], order)
 
-      item = T.from_key_byte(byte)
-        else fail Malformed.broken_rule(fields.offset_after(start, string[..at]))
+      item =
+        T.from_key_byte(byte) else fail Malformed.broken_rule(at_start.offset_in_string(at, order))
 
       items.push(item)
     }

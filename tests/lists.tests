@@ -87,6 +87,19 @@ test "a byte that breaks its rule is refused where it's stored, counting escapes
   expect decode<List<Digit>>(encode(List.filled(100, u8(0)) + [10])) fails :broken_rule(200)
 }
 
+test "a refused byte's offset is the size of all that's before it" (
+  name: Text,
+  before: List<Digit>,
+  after: List<u8>,
+) {
+  bytes = before.map(digit => u8(digit)) + [10] + after
+  offset = encode((name, before)).size - 1  // That leaves out the terminator.
+  expect decode<(Text, List<Digit>)>(encode((name, bytes))) fails :broken_rule(offset)
+  expect decode<(Text, Descending<List<Digit>>)>(
+    encode((name, Descending(bytes)))
+  ) fails :broken_rule(offset)
+}
+
 test "a list of refined bytes has to be a string before its rule is tested" {
   expect decode<(u8, List<Digit>)>(hex("07 05 0a")) fails :truncated(1)
   expect decode<(u8, List<Digit>)>(hex("07 0a 01 03 00")) fails :bad_escape(2)
