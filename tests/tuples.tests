@@ -1,4 +1,4 @@
-import regatta_keys { Descending, Sortable, append, decode, decode_first, encode }
+import regatta_keys { Descending, RaceResult, Sortable, append, decode, decode_first, encode }
 import ./helpers { expect_same_order, hex }
 
 // Few enough values that fields often tie.
@@ -86,6 +86,22 @@ test "a rule that can't see a skipped field refuses no key of a value" (heat: He
   expect decode<Heat>(encode(heat))
     == Heat { ..heat, last_remark: "", boat: Boat { ..heat.boat, remark: "no remark" } }
   expect decode<Heat>(encode((i8(1), i8(0), heat.boat))) fails :broken_rule(0)
+}
+
+data Class { name: Text, size: Int = 0 } where name.size > 0
+Class is Sortable { skip size }
+
+data Record { best: RaceResult, laps: Int = 0 } where best.laps > 0
+Record is Sortable { skip laps }
+
+test "a rule can use another value's member that has a skipped field's name" {
+  expect encode(Class { name: "J70", size: 7 }) == hex("4a 37 30 00")
+  expect decode<Class>(hex("4a 37 30 00")) == Class { name: "J70", size: 0 }
+  expect decode<Class>(hex("00")) fails :broken_rule(0)
+
+  best = RaceResult { class: "J70", laps: 3, corrected_ms: 258 }
+  expect decode<Record>(encode(Record { best, laps: 9 })) == Record { best, laps: 0 }
+  expect decode<Record>(encode(RaceResult { ..best, laps: 0 })) fails :broken_rule(0)
 }
 
 type Crew { aboard: u8, berths: u8 = 2 }
