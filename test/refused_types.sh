@@ -116,6 +116,17 @@ $skipping" \
   claim is_possible(self)
 fn is_possible(laps: T) -> Bool { laps.sailed <= laps.planned }
 $skipping" \
+  "type T { sailed: u8, planned: u8 = 3 }
+  claim @sailed<u8>().planned >= @sailed
+data Plan { planned: u8 }
+fn T.sailed<V>(self) -> Plan { Plan { planned: @planned } }
+$skipping" \
+  "data T { name: Text, size: Int = 3 } where name.size <= size
+T is Sortable { skip size }" \
+  "data T { places: List<u16>, counted: Size = 0 } where places[..counted].sum() > 0
+T is Sortable { skip counted }" \
+  "$laps
+data T { laps: Laps } where Laps { ..laps, sailed: 1 }.planned > 3" \
   "$laps
 type T = Laps where it.is_possible()" \
   "$laps
