@@ -29,13 +29,21 @@ pub fn check_rules(type_name: Str, rules: [Rule], whole: [Str], altered: [Str]) 
   }
 }
 
-const between_names = ascii_set_where(c => not (c.is_letter() or c.is_digit() or c is '_' | '@'))
+const between_paths =
+  ascii_set_where(c => not (c.is_letter() or c.is_digit() or c is '_' | '@' | '.'))
 
 // A rule can reach every field through `it`, `self` or a method, which may have a field's name.
 fn may_see_altered(source: Str, whole: [Str], altered: [Str]) -> Bool {
-  if whole.any(field => source.contains("@{field}(")) { return true }
-  source.split_in(between_names).any(name => match name.strip_prefix("@") {
-    some(member) => not whole.has(member)
-    none => name is "it" | "self" or altered.has(name)
+  // These operators would look like the dot before a member, or the start of a method's types.
+  plain = source.replace("..", " ").replace("<=", " ").replace("<<", " ")
+  if whole.any(field => plain.contains("@{field}(") or plain.contains("@{field}<")) { return true }
+
+  // Only the first name in a path such as `name.size` can be one of the record's own.
+  plain.split_in(between_paths).any(path => {
+    (name, _) = path.cut('.')
+    match name.strip_prefix("@") {
+      some(member) => not whole.has(member)
+      none => name is "it" | "self" or altered.has(name)
+    }
   })
 }
