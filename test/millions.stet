@@ -1,6 +1,6 @@
-// Times encoding and decoding invented results, outcomes, ratings and standings, and checks the
-// answers. Its argument, if it has one, is how many milliseconds each kind may take. speed.sh gives
-// that to an optimized build.
+// Times encoding and decoding invented results, outcomes, ratings, timings and standings, and
+// checks the answers. Its argument, if it has one, is how many milliseconds each kind may take.
+// speed.sh gives that to an optimized build.
 import random
 import regatta_keys { Descending, RaceResult, Sortable, append, decode }
 
@@ -82,6 +82,21 @@ fn rated_is_ahead(a: Rated, b: Rated) -> Bool {
   result_is_ahead(a.result, b.result)
 }
 
+type Factor = Decimal(3) where 0.5 <= it <= 2
+
+// Each timing is a boat's rating, its start and its corrected time.
+fn invented_timings() -> List<(Factor, Moment, Duration)> {
+  var rng = random.new(5)
+  List.filled_by(
+    count,
+    _ => (
+      Factor.units(rng.between(990, 1010)),
+      Moment.epoch() + rng.between(-2, 2) * 5m,
+      rng.between(-60_000_000, 7_200_000_000) * 1us,
+    ),
+  )
+}
+
 // Each standing is a boat's points, and then its places.
 fn invented_standings(boats: Size, races: Size) -> List<(Int, List<u16>)> {
   var rng = random.new(3)
@@ -151,6 +166,7 @@ fn main() {
   check_speed(limit, () => timed_round_trip("results", invented_results(), result_is_ahead))
   check_speed(limit, () => timed_round_trip("outcomes", invented_outcomes(), outcome_is_ahead))
   check_speed(limit, () => timed_round_trip("ratings", invented_ratings(), rated_is_ahead))
+  check_speed(limit, () => timed_round_trip("timings", invented_timings(), (a, b) => a < b))
 
   // The second of these shows that a list has no limit on its length.
   for (boats, races) in [(1_000_000, 10), (2, 5_000_000)] {
