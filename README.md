@@ -50,8 +50,8 @@ fn main() {
 }
 ```
 
-- A field can be an Int, i8 to i32, u8 to u64, an F64, an F32, a Bool, a Text, or a record, tuple, choice (a variant), optional or List of fields. Any of them can be a whole key. A Str or a `[T]` can be encoded, and is decoded as a Text or a `List<T>`. Other types, such as Maps, don't compile.
-- A refined or distinct type has the key of the type beneath it, and a Box or a Frozen has that of what it holds. Decoding refuses a value that breaks its type's `where`.
+- A field can be an Int, i8 to i32, u8 to u64, an F64, an F32, a Decimal, a Duration, a Moment, a Bool, a Text, or a record, tuple, choice (a variant), optional or List of fields. Any of them can be a whole key. A Str or a `[T]` can be encoded, and is decoded as a Text or a `List<T>`. Other types, such as Maps, don't compile.
+- A refined or distinct type has the key of the type beneath it, and a Box or a Frozen has that of what it holds. Decoding refuses a value that breaks its type's `where`. The distinct types that have no key are MonotonicTime, and those over a type that has none, such as a Char, an i128, an array or a Map. Nor has an index type.
 - **Your `where` runs on whatever the bytes hold, and if it panics, so does decoding.** `Int where it.abs() < 100` overflows on eight zero bytes, which are the key of the lowest Int, while `-100 < it < 100` refuses them. If keys come from outside, put `claim never panics` on your function that decodes them, and `stet prove` won't pass such a rule.
 - A type that contains itself has no keys, and nor has a choice of more than 256 cases. Encoding or decoding one doesn't compile.
 - For a record with private fields, put `may read, build` in the braces of its line.
@@ -149,6 +149,33 @@ fn main() {
 - **Every NaN has one key, which comes after infinity,** and so first in a descending field. It's decoded as a NaN. A range such as Rating's keeps NaNs out.
 - Bytes that spell -0.0 or any other NaN aren't a key. They're `broken_rule` at the number's start, as is a number that breaks your `where`. A key that ends inside a number is `truncated` there.
 
+## Times and decimals
+
+A Duration, a Moment or a Decimal has the key of the Int that it counts in, and can go wherever an Int can. A shorter time, an earlier moment or a lower decimal comes first.
+
+```stet
+import club/regatta_keys { decode, encode }
+
+type Rating = Decimal(3) where 0.5 <= it <= 2
+
+data Finish { corrected: Duration, start: Moment, rating: Rating, boat: Text }
+
+fn main() {
+  start = Moment.from_seconds(1_798_887_600)
+  finishes = [
+    Finish { corrected: 52m, start, rating: 1.025, boat: "Tern" },
+    Finish { corrected: 2405s, start, rating: 0.95, boat: "Skua" },
+  ]
+
+  keys = finishes.map(finish => encode(finish)).sorted()
+  winner = decode<Finish>(keys[0])
+  Console.print("{winner.boat} {winner.corrected} {winner.rating}")  // Skua 2405s 0.950
+}
+```
+
+- **Changing a Decimal's places changes what its stored keys mean.** A key holds the count of smallest units, and not the places. So the key of 1.025 as a `Decimal(3)` decodes as 10.25 as a `Decimal(2)`, with no refusal. Rewrite the keys that you've stored.
+- A count beyond plus or minus 2^60 is no Duration, and one beyond plus or minus 2^59 is no Moment. That's `broken_rule` at the number's start, and is never clamped. A key that ends inside one of the three is `truncated` there.
+
 ## The format
 
 | Field | Bytes |
@@ -156,6 +183,9 @@ fn main() {
 | Signed integer | Its type's 1, 2, 4 or 8 bytes, most significant first, with the sign bit flipped |
 | Unsigned integer | The same, with nothing flipped |
 | Float | Its 8 or 4 IEEE 754 bytes, most significant first. A positive number has its sign bit flipped, and a negative one has every bit inverted, so the F32 1.25 is `bf a0 00 00`, and -2.5 is `3f df ff ff`. Either zero is `80` and then zeros. A NaN is `ff f8` as an F64 or `ff c0` as an F32, and then zeros |
+| Duration | Its microseconds, as an Int, so 52 minutes is `80 00 00 00 b9 f7 6c 00` |
+| Moment | Its microseconds since the start of 1970 in UTC, as an Int, so 2027-01-02 at 11:00 UTC is `80 06 64 14 28 63 8c 00` |
+| Decimal | Its count of its smallest units, as an Int, so 1.025 with three places is `80 00 00 00 00 00 04 01` |
 | String | Its bytes, with `00` written as `01 01` and `01` as `01 02`, and then the terminator `00`. Text is UTF-8, so it sorts by code point |
 | Boolean | `00` for false, and `01` for true |
 | Optional | `00` and then the value, or `01` alone if it's absent |
@@ -179,7 +209,7 @@ bench/archive.stet times five million invented results, alone and inside a recor
 
 That drops each value once it's been read. Keeping five million decoded results, as test/millions.stet does, takes about 0.2 s. A decoded string of under 32 bytes usually holds 32, since that's faster than fitting it. Strings that have `00` or `01` in them take a slower path, and so do lists of refined or distinct bytes.
 
-test/millions.stet also appends and decodes five million results that each hold a choice, in about 0.4 s in all, five million that each hold a rating and its adjustment, in about 0.6 s, and a million standings of ten places, in about 0.1 s.
+test/millions.stet also appends and decodes five million results that each hold a choice, in about 0.4 s in all, five million that each hold a rating and its adjustment, in about 0.6 s, five million keys of a Decimal, a Moment and a Duration, in about 0.1 s, and a million standings of ten places, in about 0.1 s.
 
 ## What's proved, and what's tested
 
@@ -192,8 +222,9 @@ These are proved for every value of the types that they name, short of running o
 - **Choices and optionals.** An Outcome like the one above, a choice with a descending case and a `u16?` each sort as this page says, in either direction, and decode to themselves. A boat that finished comes before one that didn't, whatever follows the outcomes in their keys.
 - **Ties.** A `List<u16>` sorts item by item, in either direction. That a list decodes to itself is only tested, unless it's a `List<u8>`.
 - **Ratings.** A lower F64 or F32 comes before a higher one, however close they are, or after it if they're descending. Equal numbers share a key, and so do NaNs, which count as highest. Each number decodes to an equal one, and a NaN to a NaN. An F32 that must be from 0.5 to 2 decodes to itself too, and an `(F64, u32)` with no NaN sorts field by field, even with zeros of both signs.
+- **Times and decimals.** A shorter Duration, an earlier Moment or a lower `Decimal(3)` comes first, or last if it's descending, and decodes to itself. So does a `Decimal(3)` that must be from 0.5 to 2. The first three each have the key of their count as an Int.
 
-The remaining proofs also use four sample types:
+The remaining proofs also use five sample types:
 
 | Sample | What it holds |
 |-|-|
@@ -201,22 +232,24 @@ The remaining proofs also use four sample types:
 | Entry | Two results, and refined, distinct, descending and skipped fields |
 | Season | A Bool, and lists of optional outcomes, of lists and of refined bytes |
 | Handicap | A refined F32, an optional F32 and a list of F64s |
+| Timing | A Duration, an optional Moment, a refined Decimal and a list of Decimals |
 
-- **The format.** `encode` gives the bytes in [the format](#the-format), and `append` adds just those, leaving the buffer's earlier bytes alone. That's for a lone string and the four samples. That a list of refined bytes counts as a string is only tested.
-- **Refusals.** `decode` and `decode_first` accept only real keys, and no bytes make either one panic or hang. That's for a `RaceResult`, a `(Descending<Text>, List<u8>, Int)` and the four samples. For the samples, it isn't proved that every real key is accepted.
-- **Encoding ends.** It doesn't panic or hang for a `RaceResult`, a season, a handicap or a descending wide tuple. The other proofs about keys are for calls that return.
+- **The format.** `encode` gives the bytes in [the format](#the-format), and `append` adds just those, leaving the buffer's earlier bytes alone. That's for a lone string and the five samples. That a list of refined bytes counts as a string is only tested.
+- **Refusals.** `decode` and `decode_first` accept only real keys, and no bytes make either one panic or hang. That's for a `RaceResult`, a `(Descending<Text>, List<u8>, Int)` and the five samples. For the samples, it isn't proved that every real key is accepted.
+- **Encoding ends.** It doesn't panic or hang for a `RaceResult`, a season, a handicap, a timing or a descending wide tuple. The other proofs about keys are for calls that return.
 
-The proofs of the format and of refusals also cover a descending wide tuple, season or handicap.
+The proofs of the format and of refusals also cover a descending wide tuple, season, handicap or timing.
 
 Only tested:
 - The order and round trip of other tuples, records, refined and distinct types, and of a Box or a Frozen (tests/tuples.tests).
 - The order and round trip of other choices, optionals and lists, and of ones that nest or have fields after them (tests/nesting.tests).
 - The order and round trip of floats inside other types (tests/floats.tests).
+- The order and round trip of Decimals with other places, and that times and decimals have an Int's key when they're refined, distinct or inside other types (tests/times.tests).
 - That a list of refined, distinct, boxed or frozen u8s has the key of a string (tests/lists.tests).
 - That nothing compiles for a type that contains itself or has over 256 cases, and that decoding doesn't if a rule can see a skipped field (test/refused_types.sh).
 - The reason and offset of each refusal. For strings they're compared with a plain version, with the awkward bytes at every place in a block of 64.
 - That appending allocates nothing if the key fits, and that `encode` allocates once (tests/memory.tests).
-- That five million results encode and decode within two seconds in all, with or without a choice or a rating, and so do a million standings, each in the best of three rounds (test/speed.sh). The timings above were measured by hand, and a slowdown that stays within that limit fails no test.
+- That five million results encode and decode within two seconds in all, with or without a choice or a rating, and so do five million keys of times and a million standings, each in the best of three rounds (test/speed.sh). The timings above were measured by hand, and a slowdown that stays within that limit fails no test.
 - That an outside program with a wide record, nested lists and floats can add this package and release (test/caller.sh).
 - That its `claim never panics` catches a `where` that can panic (test/panicking_rule.sh).
 - That the examples on this page print what they say (test/readme.sh).
