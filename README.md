@@ -52,10 +52,11 @@ fn main() {
 
 - A field can be an Int, i8 to i32, u8 to u64, an F64, an F32, a Decimal, a Duration, a Moment, a Bool, a Text, or a record, tuple, choice (a variant), optional or List of fields. Any of them can be a whole key. A Str or a `[T]` can be encoded, and is decoded as a Text or a `List<T>`. Other types, such as Maps, don't compile.
 - A refined or distinct type has the key of the type beneath it, and a Box or a Frozen has that of what it holds. Decoding refuses a value that breaks its type's `where`. The distinct types that have no key are MonotonicTime, and those over a type that has none, such as a Char, an i128, an array or a Map. Nor has an index type.
-- **Your `where` runs on whatever the bytes hold, and if it panics, so does decoding.** `Int where it.abs() < 100` overflows on eight zero bytes, which are the key of the lowest Int, while `-100 < it < 100` refuses them. If keys come from outside, put `claim never panics` on your function that decodes them, and `stet prove` won't pass such a rule.
+- **Your `where` runs on whatever the bytes hold, and if it panics, so does decoding.** `Int where it.abs() < 100` overflows on eight zero bytes, which are the key of the lowest Int, while `-100 < it < 100` refuses them. If keys come from outside, put `claim never panics` on your function that decodes them, and `stet prove` won't pass such a rule. Or say `must not panic` at the top of your program, and `stet release` won't. With safe rules, such a program needs no claim, whatever fields it decodes.
 - A type that contains itself has no keys, and nor has a choice of more than 256 cases. Encoding or decoding one doesn't compile.
 - For a record with private fields, put `may read, build` in the braces of its line.
 - A field that the line marks with `skip` isn't in the key, so two records that differ only there have one key. It's decoded as its default, which might break a `where` or a claim. So decoding a type doesn't compile if one of its rules names a skipped field or a value that holds one, or uses the whole record. That goes for one inside a choice, an optional or a list too. You can still encode it, and decode its keys as a tuple of the other fields.
+- That check goes by a rule's words. A member of another value, as in `name.size` or `best.laps`, isn't the record's own field of that name. But any other doubt is refused, even if the rule is harmless, as when a skipped field's name appears in a string or as an argument's label, or the rule reads a kept field of a value that holds a skipped one.
 - **A key doesn't say what type it has.** Only compare keys of one type, and decode them as that type. If you change a field's type, position or order, rewrite the keys that you've stored.
 
 Going through a record's fields uses Stet's *parts*, which are still experimental. The bytes of a key don't depend on that.
@@ -246,12 +247,13 @@ Only tested:
 - The order and round trip of floats inside other types (tests/floats.tests).
 - The order and round trip of Decimals with other places, and that times and decimals have an Int's key when they're refined, distinct or inside other types (tests/times.tests).
 - That a list of refined, distinct, boxed or frozen u8s has the key of a string (tests/lists.tests).
-- That nothing compiles for a type that contains itself or has over 256 cases, and that decoding doesn't if a rule can see a skipped field (test/refused_types.sh).
+- That nothing compiles for a type that contains itself or has over 256 cases, and that decoding doesn't if a rule can see a skipped field (test/refused_types.sh). That a member of another value isn't taken for such a field (type_checks.tests).
 - The reason and offset of each refusal. For strings they're compared with a plain version, with the awkward bytes at every place in a block of 64.
 - That appending allocates nothing if the key fits, and that `encode` allocates once (tests/memory.tests).
 - That five million results encode and decode within two seconds in all, with or without a choice or a rating, and so do five million keys of times and a million standings, each in the best of three rounds (test/speed.sh). The timings above were measured by hand, and a slowdown that stays within that limit fails no test.
 - That an outside program with a wide record, nested lists and floats can add this package and release (test/caller.sh).
-- That its `claim never panics` catches a `where` that can panic (test/panicking_rule.sh).
+- That one that says `must not panic` releases with no claims, with each kind of field alone and in a list (test/must_not_panic.sh).
+- That its `claim never panics` or `must not panic` catches a `where` that can panic (test/panicking_rule.sh).
 - That the examples on this page print what they say (test/readme.sh).
 
 A `where` on one of your types is checked at run time, on each value that's decoded. A claim on your type isn't always: one that calls an ordinary method isn't checked, so a key could decode to a value that breaks it. `stet prove` and `stet release` reject a program in which that could happen, but `stet build` doesn't.
