@@ -26,6 +26,8 @@ A `RaceResult` sorts by class, then by most laps, then by lowest corrected time.
 
 Decoding fails with a `Malformed`, which is `truncated`, `bad_escape`, `not_utf8`, `broken_rule`, `trailing_bytes` or `bad_tag`, and has the offset of the problem, counted from the key's start. `bad_tag` is for a byte that stands for no case, presence, boolean or list marker. If the key ends where such a byte is due, it's `truncated` there.
 
+**A decoded list can dwarf its key, so limit the size of keys that come from outside** before you decode them. The package has no limit of its own. Each item takes its type's whole size in memory, however few bytes it took in the key. Two million `01` bytes and a `00` are a real key of `List<(RaceResult, RaceResult, RaceResult)?>`, and that 2 MB key takes about 120 MB to decode. Larger items take more.
+
 ## Describing your own fields
 
 A key's type is its description. Use a record or a tuple. Fields count in the order in which they're written, and are ascending unless you say otherwise.
