@@ -84,6 +84,14 @@ test "the two zeros tie, so the next field decides" {
   expect decode<F32>(encode(F32.from_bits(1 << 31))).bits() == 0
 }
 
+type BelowZero = F64 where 1.0 / it < 0.0
+
+test "a rule that allows -0.0 and not 0.0 refuses that value's own key" {
+  key = encode<BelowZero>(F64.from_bits(1 << 63))
+  expect key == hex("80 00 00 00 00 00 00 00")
+  expect decode<BelowZero>(key) fails :broken_rule(0)
+}
+
 test "every NaN has one key, after infinity, and decodes as a NaN" {
   nan = each(F64.nan(), -F64.nan(), F64.infinity() * 0.0, F64.from_bits(u64.max_value()))
   expect encode(nan) == hex("ff f8 00 00 00 00 00 00")
