@@ -8,7 +8,7 @@ folder=$(mktemp -d tmp/refused_types.XXXXXX)
 trap 'rm -rf "$folder"' EXIT
 status=0
 
-# Takes some declarations, a call, and words that the compiler's refusal has to have.
+# Takes some declarations, a call, and a pattern for the compiler's error.
 expect_refused() {
   cat > "$folder/main.stet" <<END
 import regatta_keys { Descending, Sortable, append, decode, decode_first, encode }
@@ -28,7 +28,7 @@ END
   if stet check "$folder/main.stet" > "$folder/log" 2>&1; then
     echo "$2 compiles, after: $1"
     status=1
-  elif ! grep -q "error: refused: .*$3" "$folder/log"; then
+  elif ! grep -q "error: $3" "$folder/log"; then
     cat "$folder/log"
     status=1
   fi
@@ -37,7 +37,7 @@ END
 # Takes the declaration of a type T, which has to be refused alone and inside another type.
 expect_undecodable() {
   for call in 'decode<T>' 'decode_first<(u8, Descending<T>)>' 'decode<Box<T>>' 'decode<List<T>>'; do
-    expect_refused "$1" "$call" "$2"
+    expect_refused "$1" "$call" "refused: .*$2"
   done
 }
 
@@ -45,9 +45,13 @@ expect_undecodable() {
 expect_no_keys() {
   expect_undecodable "$1" "$2"
   for call in 'encode_each<T>' 'append_each<(u8, Box<T>?)>' 'encode_each<[T]>'; do
-    expect_refused "$1" "$call" "$2"
+    expect_refused "$1" "$call" "refused: .*$2"
   done
 }
+
+for type in MonotonicTime Char i128 'Map<Int, Int>'; do
+  expect_refused '' "decode<$type>" "unmet-trait: .$type. doesn't meet"
+done
 
 # Reading a type that contains itself could run out of stack.
 for types in \
@@ -123,6 +127,8 @@ fn T.sailed<V>(self) -> Plan { Plan { planned: @planned } }
 $skipping" \
   "data T { name: Text, size: Int = 3 } where name.size <= size
 T is Sortable { skip size }" \
+  'data T { name: Text, size: Int = 0 } where name != "size"
+T is Sortable { skip size }' \
   "data T { places: List<u16>, counted: Size = 0 } where places[..counted].sum() > 0
 T is Sortable { skip counted }" \
   "$laps
@@ -148,7 +154,7 @@ type T = List<Laps> where it.all(laps => laps.is_possible())" \
 type Possible = Laps where it.is_possible()
 type T = retired | finished(u8, Possible?)"
 do
-  expect_undecodable "$types" 'skipped field'
+  expect_undecodable "$types" 'may depend on a skipped field'
 done
 
 exit $status

@@ -100,6 +100,16 @@ test "every NaN has one key, after infinity, and decodes as a NaN" {
   expect decode<Descending<F32>>(encode(Descending(F32(nan)))).value.is_nan()
 }
 
+test "a descending NaN comes first, and a descending -0.0 has the key of 0.0" {
+  expect encode(Descending(F32.nan())) == hex("00 3f ff ff")
+  expect decode<Descending<F32>>(hex("00 3f ff ff")).value.is_nan()
+  expect_sorted_keys<Descending<F32>>([
+    (Descending(F32.infinity()), "00 7f ff ff"),
+    (Descending(F32.from_bits(1 << 31)), "7f ff ff ff"),
+    (Descending(-F32.infinity()), "ff 80 00 00"),
+  ])
+}
+
 fn expect_no_number<T: Sortable + Owned>(digits: Str) {
   bytes = hex(digits)
   expect decode<T>(bytes) fails :broken_rule(0)

@@ -1,5 +1,5 @@
-import regatta_keys { append, decode, encode }
-import ./helpers { expect_same_order, hex }
+import regatta_keys { Descending, append, decode, encode }
+import ./helpers { expect_same_order, expect_sorted_keys, hex }
 
 test "a signed integer is big-endian, with its sign bit flipped" {
   expect encode(Int.min_value()) == hex("00 00 00 00 00 00 00 00")
@@ -17,6 +17,18 @@ test "an unsigned integer is just big-endian" {
   expect encode(u32(0x0102_0304)) == hex("01 02 03 04")
   expect encode(u16(0xff01)) == hex("ff 01")
   expect encode(u8(7)) == hex("07")
+}
+
+test "a descending integer of any width has its bytes inverted" {
+  numbers = (
+    Descending(i8(-128)),
+    Descending(i16(-1)),
+    Descending(i32(258)),
+    Descending(u32(258)),
+    Descending(u64(0)),
+  )
+
+  expect_sorted_keys([(numbers, "ff  80 00  7f ff fe fd  ff ff fe fd  ff ff ff ff ff ff ff ff")])
 }
 
 test "Ints keep their order" (a: Int, b: Int) { expect_same_order(a, b) }

@@ -52,6 +52,23 @@ test "a list of anything else that takes one byte is an ordinary list" {
   ])
 }
 
+test "a list of bytes that are optional, or reversed twice, is an ordinary list" {
+  expect_sorted_keys<List<u8?>>([([some(0), none], "01 00 00 01 01 00")])
+  expect_sorted_keys<List<Descending<Descending<u8>>>>([
+    ([Descending(Descending(u8(0))), Descending(Descending(u8(1)))], "01 00 01 01 00"),
+  ])
+}
+
+type Low = Flag where u8(it) < 10
+
+test "a descending list of bytes that are both distinct and refined is a string" {
+  expect_sorted_keys<Descending<List<Low>>>([
+    (Descending { value: [0, 1, 9] }, "fe fe fe fd f6 ff"),
+  ])
+
+  expect decode<Descending<List<Low>>>(hex("fe fe fe fd f5 ff")) fails :broken_rule(4)
+}
+
 test "a borrowed list has the key of an owned one" (texts: List<Text>, digits: List<Digit>) {
   expect encode((texts[..], Descending(digits[..]))) == encode((texts, Descending(digits)))
   expect encode(texts.map(text => text[..])) == encode(texts)

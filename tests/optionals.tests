@@ -1,4 +1,4 @@
-import regatta_keys { Descending, decode, encode }
+import regatta_keys { Descending, Sortable, decode, encode }
 import ./helpers { expect_same_order, expect_sorted_keys, hex }
 
 test "false comes before true" {
@@ -34,10 +34,21 @@ test "a descending optional is absent first" {
   ])
 }
 
-type Laps = u8?
+data Laps { laps: u8? }
+Laps is Sortable { laps as :descending }
+
+test "an optional field that's marked descending is absent first too" {
+  expect_sorted_keys<Laps>([
+    (Laps { laps: none }, "fe"),
+    (Laps { laps: 4 }, "ff fb"),
+    (Laps { laps: 0 }, "ff ff"),
+  ])
+}
+
+type Count = u8?
 
 test "an optional of an optional tells its two absences apart" {
-  expect_sorted_keys<Laps?>([(some(some(1)), "00 00 01"), (some(none), "00 01"), (none, "01")])
+  expect_sorted_keys<Count?>([(some(some(1)), "00 00 01"), (some(none), "00 01"), (none, "01")])
 }
 
 test "optionals keep their order, whatever follows" (a: (Text?, u8), b: (Text?, u8)) {

@@ -1,5 +1,5 @@
 import regatta_keys { Descending, Malformed, RaceResult, decode, decode_first, encode }
-import ./helpers { hex }
+import ./helpers { expect_sorted_keys, hex }
 
 // The race officer's rule, in the spec's words.
 fn ranks_before(a: RaceResult, b: RaceResult) -> Bool {
@@ -13,6 +13,28 @@ test "a result's key, worked by hand" {
   expect encode(RaceResult { class: "J70", laps: 3, corrected_ms: 258 }) == key
   expect encode(("J70", Descending(3), 258)) == key
   expect decode<RaceResult>(key) == RaceResult { class: "J70", laps: 3, corrected_ms: 258 }
+}
+
+test "classes sort by their bytes, and a result takes any Int for its laps and its time" {
+  expect_sorted_keys<RaceResult>([
+    (
+      RaceResult { class: "ILCA 10", laps: 0, corrected_ms: 0 },
+      "49 4c 43 41 20 31 30 00  7f ff ff ff ff ff ff ff  80 00 00 00 00 00 00 00",
+    ),
+    (
+      RaceResult { class: "ILCA 4", laps: 3, corrected_ms: -1 },
+      "49 4c 43 41 20 34 00  7f ff ff ff ff ff ff fc  7f ff ff ff ff ff ff ff",
+    ),
+    (
+      RaceResult { class: "ILCA 4", laps: -1, corrected_ms: 258 },
+      "49 4c 43 41 20 34 00  80 00 00 00 00 00 00 00  80 00 00 00 00 00 01 02",
+    ),
+  ])
+}
+
+test "a key doesn't say that it's a result's, or which of its fields are descending" {
+  key = encode(RaceResult { class: "J70", laps: 4, corrected_ms: 258 })
+  expect decode<(Text, Int, Int)>(key) == ("J70", -5, 258)
 }
 
 test "keys rank results as a race officer does" (a: RaceResult, other: RaceResult) {

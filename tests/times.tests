@@ -40,6 +40,14 @@ test "a decimal has the key of its count of smallest units" {
   expect_sorted_keys<List<Thousandths>>([([1.025], "01 80 00 00 00 00 00 04 01 00")])
 }
 
+type Hundredths = Decimal(2)
+
+test "a decimal's key doesn't say how many places it has" {
+  key = encode<Thousandths>(1.025)
+  expect key == hex("80 00 00 00 00 00 04 01")
+  expect decode<Hundredths>(key) == 10.25
+}
+
 data Finish { class: Text, corrected: Duration }
 
 test "a record can hold a corrected time" {

@@ -126,6 +126,14 @@ test "a record whose rule reads a skipped field can still be encoded, and read a
   expect decode<u8>(encode(Laps { sailed: 4, planned: 9 })) == 4
 }
 
+data Named { name: Text, size: Int = 0 } where name != "size"
+Named is Sortable { skip size }
+
+// Nor does decoding this compile, though its rule is harmless.
+test "a record whose rule has a skipped field's name in a string can still be encoded" {
+  expect encode(Named { name: "J70", size: 7 }) == hex("4a 37 30 00")
+}
+
 type Row = (Descending<Text>, List<u8>, Int)
 
 test "keys that share a buffer are read back one by one" (rows: List<Row>) {
