@@ -1,0 +1,136 @@
+// The keys of records and tuples, and of the types that wrap another.
+part of regatta_keys
+
+// The key of a tuple or a record is its fields' keys, one after another.
+every record of Sortable is Sortable {
+  fn check_encodable() {
+    if Self.facts.nests { fail type_checks.contains_itself(Self.facts.name) }
+    for _<F> in Self { F.check_encodable() }
+  }
+
+  fn check_decodable() {
+    var whole = List<Str>(), altered = copy Self.facts.skipped
+    for part<F> in Self {
+      F.check_decodable()
+      if F.key_skips_a_field() { altered.push(part.name) } else { whole.push(part.name) }
+    }
+
+    type_checks.check_rules(Self.facts.name, Self.facts.rules, whole, altered)
+  }
+
+  fn key_skips_a_field() -> Bool {
+    var found = not Self.facts.skipped.is_empty()
+    for _<F> in Self { found = found or F.key_skips_a_field() }
+    found
+  }
+
+  inline fn key_has_string() -> Bool {
+    var found = false
+    for _<F> in Self { found = found or F.key_has_string() }
+    found
+  }
+
+  inline fn unescaped_key_size(self) -> Int {
+    var size = 0
+    for part in Self { size = size.saturating_add(self[part].unescaped_key_size()) }
+    size
+  }
+
+  spec fn key(self, order: Order) -> [u8] {
+    var key = List<u8>()
+    for part in Self {
+      key += self[part].key(order.nested(part.note else :ascending))
+    }
+
+    key
+  }
+
+  inline fn write(self, edit out: List<u8>, order: Order) {
+    claim out == old out + @key(order)
+
+    for part in Self {
+      self[part].write(edit out, order.nested(part.note else :ascending))
+    }
+  }
+
+  inline fn read(edit reader: Reader, order: Order) -> Self {
+    claim if succeeds { reader.is_past(result.key(order), old reader) }
+
+    start = reader.at
+    Self {
+      for part<F> => F.read(edit reader, order.nested(part.note else :ascending))
+    } catch Unmet(_) {
+      fail Malformed.broken_rule(start)
+    }
+  }
+}
+
+// A refined or distinct type has the key of the type beneath it.
+every wrapper of Sortable is Sortable {
+  fn check_encodable() {
+    if Self.facts.nests { fail type_checks.contains_itself(Self.facts.name) }
+    for _<F> in Self { F.check_encodable() }
+  }
+
+  fn check_decodable() {
+    for _<F> in Self { F.check_decodable() }
+    if Self.key_skips_a_field() {
+      type_checks.check_rules(Self.facts.name, Self.facts.rules, [], ["it"])
+    }
+  }
+
+  fn key_skips_a_field() -> Bool {
+    var found = false
+    for _<F> in Self { found = found or F.key_skips_a_field() }
+    found
+  }
+
+  inline fn key_has_string() -> Bool {
+    var found = false
+    for _<F> in Self { found = found or F.key_has_string() }
+    found
+  }
+
+  inline fn unescaped_key_size(self) -> Int {
+    var size = 0
+    for part in Self { size = size.saturating_add(self[part].unescaped_key_size()) }
+    size
+  }
+
+  inline fn key_is_a_byte() -> Bool {
+    var found = false
+    for _<F> in Self { found = F.key_is_a_byte() }
+    found
+  }
+
+  inline fn key_byte(self) -> u8? {
+    var byte: u8? = none
+    for part in Self { byte = self[part].key_byte() }
+    byte
+  }
+
+  inline fn from_key_byte(byte: u8) -> Self? {
+    some(Self { for _<F> => try F.from_key_byte(byte) } catch Unmet(_) { return none })
+  }
+
+  spec fn key(self, order: Order) -> [u8] {
+    var key = List<u8>()
+    for part in Self { key += self[part].key(order) }
+    key
+  }
+
+  inline fn write(self, edit out: List<u8>, order: Order) {
+    claim out == old out + @key(order)
+
+    for part in Self { self[part].write(edit out, order) }
+  }
+
+  inline fn read(edit reader: Reader, order: Order) -> Self {
+    claim if succeeds { reader.is_past(result.key(order), old reader) }
+
+    start = reader.at
+    Self { for _<F> => F.read(edit reader, order) } catch Unmet(_) {
+      fail Malformed.broken_rule(start)
+    }
+  }
+}
