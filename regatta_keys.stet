@@ -14,7 +14,7 @@ must only panic explicitly
 import type_parts { Optional, Refused, Slice, Unmet }
 import ./fields { Reader }
 import ./scheme
-import ./type_checks
+import ./type_checks { Summary }
 
 // Each kind of field meets Sortable in a file of its own.
 part kinds/integers, kinds/floats, kinds/times, kinds/strings
@@ -28,16 +28,8 @@ pub type Malformed = fields.Malformed
 pub trait Sortable reads, builds {
   note Order
 
-  internal key_has_string() -> Bool { false }
-
-  // True if the type, or one inside it, has a field that's marked `skip`.
-  internal key_skips_a_field() -> Bool uses nothing { false }
-
-  // Fails if this type can't have keys. It only runs while a program is built.
-  internal check_encodable() fails Refused uses nothing {}
-
-  // The same, if `read` can't be trusted with a type that has passed that check.
-  internal check_decodable() fails Refused uses nothing {}
+  // What the type holds. This fails if it can't have keys, and only runs while a program is built.
+  internal key_summary() -> Summary fails Refused uses nothing { Summary {} }
 
   // The size of the value's key, leaving out the byte that each escape adds. Lists can share
   // Frozen items, so the sum might not fit an Int. It saturates, as no memory holds such a key.
@@ -89,14 +81,12 @@ pub fn Descending.new(take value: T) -> Descending<T> { Descending { value } }
 
 // Appends the key of a value to `out`. It allocates only if `out` has to grow.
 pub fn append<T: Sortable>(edit out: List<u8>, value: T) {
-  _ = must_be_encodable<T>
-  vectorized_if(T.key_has_string(), () => value.write(edit out, :ascending))
+  vectorized_if(encodable<T>.has_string, () => value.write(edit out, :ascending))
 }
 
 // Returns the key of a value in a list of its own. For many keys, `append` is faster.
 pub fn encode<T: Sortable>(value: T) -> List<u8> {
-  _ = must_be_encodable<T>
-  vectorized_if(T.key_has_string(), () => {
+  vectorized_if(encodable<T>.has_string, () => {
     var key = List<u8>()
     key.reserve(value.unescaped_key_size())
     value.write(edit key, :ascending)
@@ -106,8 +96,7 @@ pub fn encode<T: Sortable>(value: T) -> List<u8> {
 
 // Returns the value whose key this is, or fails if no T has this key.
 pub fn decode<T: Sortable + Owned>(key: [u8]) -> T fails Malformed {
-  _ = must_be_decodable<T>
-  vectorized_if(T.key_has_string(), () => {
+  vectorized_if(decodable<T>.has_string, () => {
     var reader = Reader(key)
     value = T.read(edit reader, :ascending)
     if reader.at < key.size { fail Malformed.trailing_bytes(reader.at) }
@@ -117,23 +106,17 @@ pub fn decode<T: Sortable + Owned>(key: [u8]) -> T fails Malformed {
 
 // Decodes the key at the start of some bytes, and returns its value and how many bytes it took.
 pub fn decode_first<T: Sortable + Owned>(bytes: [u8]) -> (T, Size) fails Malformed {
-  _ = must_be_decodable<T>
   bytes.prefetch(1024)  // The caller is likely to go on to the keys that follow.
-  vectorized_if(T.key_has_string(), () => {
+  vectorized_if(decodable<T>.has_string, () => {
     var reader = Reader(bytes)
     value = T.read(edit reader, :ascending)
     (value, reader.at)
   })
 }
 
-// A function that names one of these doesn't compile for a type that fails its check.
-const must_be_encodable<T: Sortable>: () = T.check_encodable()
-const must_be_decodable<T: Sortable>: () = check_both_ways<T>()
-
-fn check_both_ways<T: Sortable>() fails Refused {
-  T.check_encodable()
-  T.check_decodable()
-}
+// A call that names one of these doesn't compile for a type that can't be encoded, or decoded.
+const encodable<T: Sortable>: Summary = T.key_summary()
+const decodable<T: Sortable>: Summary = T.key_summary().checked_for_decoding()
 
 // Strings need vector instructions, so a key that has one is handled in a single `simd` function.
 // A call to that is never inlined, which would double the time that a few integers take.

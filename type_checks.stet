@@ -1,31 +1,64 @@
-// The reasons why encoding or decoding a type may not compile. All of this runs while a program is
-// built.
+// What has to be known about a type before it's used, and the reasons why encoding or decoding it
+// may not compile. All of this runs while a program is built.
 import type_parts { Refused, Rule }
 
-// A key could make the reader of such a type recurse until it ran out of stack.
-pub fn contains_itself(type_name: Str) -> Refused {
-  Refused { message: "{type_name} can't be in a key, since it contains itself." }
+// Each of these is about the type, or any other that's inside it.
+pub data Summary {
+  has_string: Bool = false,
+  skips_a_field: Bool = false,
+  why_undecodable: Text? = none,
+}
+
+pub fn Summary.include(edit self, part: Summary) {
+  @has_string = @has_string or part.has_string
+  @skips_a_field = @skips_a_field or part.skips_a_field
+  if @why_undecodable is none { @why_undecodable = part.why_undecodable }
+}
+
+// Sums up a record or a wrapper, from the fields that are in its key and the names of the others.
+//
+// Decoding gives a skipped field its default, and then tests the rules of each type around it. A
+// rule that can see that field might refuse a value's own key, so such a type can't be decoded.
+pub fn Summary.of_fields(
+  type_name: Str,
+  kept: [(Str, Summary)],
+  skipped: [Str],
+  rules: [Rule],
+) -> Summary {
+  // Whole fields come back as they went in, and altered ones may not.
+  var whole = List<Str>(), altered = copy skipped
+  var summary = Summary { skips_a_field: not skipped.is_empty() }
+  for (name, field) in kept {
+    summary.include(field)
+    if field.skips_a_field { altered.push(name) } else { whole.push(name) }
+  }
+
+  if summary.skips_a_field
+      and rules.first_where(rule => may_see_altered(rule.source, whole, altered)) is some(rule) {
+    reason = "{type_name} can't be decoded, since its rule `{rule.source}` may depend on a "
+      + "skipped field. Put that field in the key, or decode a tuple of the others."
+    summary.include(Summary { why_undecodable: reason })
+  }
+
+  summary
+}
+
+pub fn Summary.checked_for_decoding(take self) -> Summary fails Refused {
+  if @why_undecodable is some(message) { fail Refused { message } }
+  self
+}
+
+// A key could make the reader of a type that contains itself recurse until it ran out of stack.
+pub fn check_nesting(type_name: Str, contains_itself: Bool) fails Refused {
+  if contains_itself {
+    fail Refused { message: "{type_name} can't be in a key, since it contains itself." }
+  }
 }
 
 // A case's position has to fit in one byte.
 pub fn check_case_count(type_name: Str, count: Int) fails Refused {
   if count > 256 {
     fail Refused { message: "{type_name} can't be in a key, since it has more than 256 cases." }
-  }
-}
-
-// Decoding gives a skipped field its default, and then tests the rules of each type around it. A
-// rule that can see that field might refuse a value's own key, so this fails if there is one.
-// `whole` names the type's fields that come back as they went in, and `altered` names the others.
-pub fn check_rules(type_name: Str, rules: [Rule], whole: [Str], altered: [Str]) fails Refused {
-  if altered.is_empty() { return }
-  for rule in rules {
-    if may_see_altered(rule.source, whole, altered) {
-      fail Refused {
-        message: "{type_name} can't be decoded, since its rule `{rule.source}` may depend on a "
-          + "skipped field. Put that field in the key, or decode a tuple of the others.",
-      }
-    }
   }
 }
 

@@ -61,6 +61,7 @@ test "that holds for every pair of terms" {
 
 fn is_refused(source: Str) -> Bool {
   rule = Rule { message: none, source, range: none }
-  check_rules("T", [rule], ["name", "best", "places"], ["size"]) catch _ { return true }
+  kept = [("name", Summary {}), ("best", Summary {}), ("places", Summary {})]
+  _ = Summary.of_fields("T", kept, ["size"], [rule]).checked_for_decoding() catch _ { return true }
   false
 }

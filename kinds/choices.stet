@@ -4,36 +4,15 @@ part of regatta_keys
 // The key of a choice is its case's position, and then that case's values. A case that's marked
 // descending reverses just those.
 every variant of Sortable is Sortable {
-  fn check_encodable() {
-    if Self.facts.nests { fail type_checks.contains_itself(Self.facts.name) }
+  fn key_summary() -> Summary {
+    type_checks.check_nesting(Self.facts.name, Self.facts.nests)
     type_checks.check_case_count(Self.facts.name, Self.facts.size)
+    var summary = Summary {}
     for case in Self {
-      for _<F> in case { F.check_encodable() }
-    }
-  }
-
-  fn check_decodable() {
-    for case in Self {
-      for _<F> in case { F.check_decodable() }
-    }
-  }
-
-  fn key_skips_a_field() -> Bool {
-    var found = false
-    for case in Self {
-      for _<F> in case { found = found or F.key_skips_a_field() }
+      for _<F> in case { summary.include(F.key_summary()) }
     }
 
-    found
-  }
-
-  inline fn key_has_string() -> Bool {
-    var found = false
-    for case in Self {
-      for _<F> in case { found = found or F.key_has_string() }
-    }
-
-    found
+    summary
   }
 
   inline fn unescaped_key_size(self) -> Int {
@@ -93,10 +72,7 @@ const present: u8 = 0
 const absent: u8 = 1
 
 Optional<T: Sortable> is Sortable {
-  fn check_encodable() { T.check_encodable() }
-  fn check_decodable() { T.check_decodable() }
-  fn key_skips_a_field() -> Bool { T.key_skips_a_field() }
-  inline fn key_has_string() -> Bool { T.key_has_string() }
+  fn key_summary() -> Summary { T.key_summary() }
 
   inline fn unescaped_key_size(self) -> Int {
     if self is some(value) { value.unescaped_key_size().saturating_add(1) } else { 1 }

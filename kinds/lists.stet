@@ -6,10 +6,7 @@ const list_end: u8 = 0
 const next_item: u8 = 1
 
 List<T: Sortable> is Sortable {
-  fn check_encodable() { T.check_encodable() }
-  fn check_decodable() { T.check_decodable() }
-  fn key_skips_a_field() -> Bool { T.key_skips_a_field() }
-  inline fn key_has_string() -> Bool { T.key_is_a_byte() or T.key_has_string() }
+  fn key_summary() -> Summary { list_summary<T>() }
   inline fn unescaped_key_size(self) -> Int { unescaped_list_size(self) }
   spec fn key(self, order: Order) -> [u8] { T.list_key(self, order) }
 
@@ -24,8 +21,7 @@ List<T: Sortable> is Sortable {
 
 // A borrowed list has the key of an owned one, and is decoded as one.
 Slice<T: Sortable> is Sortable {
-  fn check_encodable() { T.check_encodable() }
-  inline fn key_has_string() -> Bool { T.key_is_a_byte() or T.key_has_string() }
+  fn key_summary() -> Summary { list_summary<T>() }
   inline fn unescaped_key_size(self) -> Int { unescaped_list_size(self) }
   spec fn key(self, order: Order) -> [u8] { T.list_key(self, order) }
 
@@ -34,6 +30,12 @@ Slice<T: Sortable> is Sortable {
   }
 
   fn read(edit _reader: Reader, _order: Order) -> [T] { borrow_was_decoded() }
+}
+
+fn list_summary<T: Sortable>() -> Summary fails Refused {
+  // This comes first, since `key_is_a_byte` would never return for a type that contains itself.
+  items = T.key_summary()
+  Summary { ..items, has_string: items.has_string or T.key_is_a_byte() }
 }
 
 inline fn unescaped_list_size<T: Sortable>(items: [T]) -> Int {

@@ -3,31 +3,11 @@ part of regatta_keys
 
 // The key of a tuple or a record is its fields' keys, one after another.
 every record of Sortable is Sortable {
-  fn check_encodable() {
-    if Self.facts.nests { fail type_checks.contains_itself(Self.facts.name) }
-    for _<F> in Self { F.check_encodable() }
-  }
-
-  fn check_decodable() {
-    var whole = List<Str>(), altered = copy Self.facts.skipped
-    for part<F> in Self {
-      F.check_decodable()
-      if F.key_skips_a_field() { altered.push(part.name) } else { whole.push(part.name) }
-    }
-
-    type_checks.check_rules(Self.facts.name, Self.facts.rules, whole, altered)
-  }
-
-  fn key_skips_a_field() -> Bool {
-    var found = not Self.facts.skipped.is_empty()
-    for _<F> in Self { found = found or F.key_skips_a_field() }
-    found
-  }
-
-  inline fn key_has_string() -> Bool {
-    var found = false
-    for _<F> in Self { found = found or F.key_has_string() }
-    found
+  fn key_summary() -> Summary {
+    type_checks.check_nesting(Self.facts.name, Self.facts.nests)
+    var parts = List<(Str, Summary)>()
+    for part<F> in Self { parts.push((part.name, F.key_summary())) }
+    Summary.of_fields(Self.facts.name, parts, Self.facts.skipped, Self.facts.rules)
   }
 
   inline fn unescaped_key_size(self) -> Int {
@@ -67,28 +47,11 @@ every record of Sortable is Sortable {
 
 // A refined or distinct type has the key of the type beneath it.
 every wrapper of Sortable is Sortable {
-  fn check_encodable() {
-    if Self.facts.nests { fail type_checks.contains_itself(Self.facts.name) }
-    for _<F> in Self { F.check_encodable() }
-  }
-
-  fn check_decodable() {
-    for _<F> in Self { F.check_decodable() }
-    if Self.key_skips_a_field() {
-      type_checks.check_rules(Self.facts.name, Self.facts.rules, [], ["it"])
-    }
-  }
-
-  fn key_skips_a_field() -> Bool {
-    var found = false
-    for _<F> in Self { found = found or F.key_skips_a_field() }
-    found
-  }
-
-  inline fn key_has_string() -> Bool {
-    var found = false
-    for _<F> in Self { found = found or F.key_has_string() }
-    found
+  fn key_summary() -> Summary {
+    type_checks.check_nesting(Self.facts.name, Self.facts.nests)
+    var parts = List<(Str, Summary)>()
+    for _<F> in Self { parts.push(("it", F.key_summary())) }
+    Summary.of_fields(Self.facts.name, parts, [], Self.facts.rules)
   }
 
   inline fn unescaped_key_size(self) -> Int {

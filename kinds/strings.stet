@@ -2,7 +2,7 @@
 part of regatta_keys
 
 Text is Sortable {
-  inline fn key_has_string() -> Bool { true }
+  fn key_summary() -> Summary { Summary { has_string: true } }
   inline fn unescaped_key_size(self) -> Int { @size + 1 }
   spec fn key(self, order: Order) -> [u8] { scheme.string_field(self, order) }
 
@@ -23,7 +23,7 @@ Text is Sortable {
 // can't be read back as a borrow, since a key doesn't hold the string's own bytes.
 
 Str is Sortable {
-  inline fn key_has_string() -> Bool { true }
+  fn key_summary() -> Summary { Summary { has_string: true } }
   inline fn unescaped_key_size(self) -> Int { @size + 1 }
   spec fn key(self, order: Order) -> [u8] { scheme.string_field(self, order) }
 
