@@ -124,8 +124,9 @@ fn ranks_before(a: RaceResult, b: RaceResult) -> Bool {
 pub fn results_are_ranked(a: RaceResult, b: RaceResult) -> Bool {
   claim result
 
-  spec (laps_a, laps_b) = (a.laps.key(:descending), b.laps.key(:descending))
-  spec (time_a, time_b) = (a.corrected_ms.key(:ascending), b.corrected_ms.key(:ascending))
+  spec (laps_a, laps_b) = (Sortable.key(a.laps, :descending), Sortable.key(b.laps, :descending))
+  spec (time_a, time_b) =
+    (Sortable.key(a.corrected_ms, :ascending), Sortable.key(b.corrected_ms, :ascending))
   proof scheme.string_comes_first(a.class, b.class, laps_a + time_a, laps_b + time_b, :ascending)
   (encode(a) < encode(b)) == ranks_before(a, b)
 }
@@ -158,8 +159,9 @@ pub fn result_survives_in_a_buffer(earlier: [u8], boat: RaceResult, later: [u8])
 pub fn descending_results_are_ranked_in_reverse(a: RaceResult, b: RaceResult) -> Bool {
   claim result
 
-  spec (laps_a, laps_b) = (a.laps.key(:ascending), b.laps.key(:ascending))
-  spec (time_a, time_b) = (a.corrected_ms.key(:descending), b.corrected_ms.key(:descending))
+  spec (laps_a, laps_b) = (Sortable.key(a.laps, :ascending), Sortable.key(b.laps, :ascending))
+  spec (time_a, time_b) =
+    (Sortable.key(a.corrected_ms, :descending), Sortable.key(b.corrected_ms, :descending))
   proof scheme.string_comes_first(a.class, b.class, laps_a + time_a, laps_b + time_b, :descending)
   (encode(Descending(a)) < encode(Descending(b))) == ranks_before(b, a)
 }
@@ -167,7 +169,7 @@ pub fn descending_results_are_ranked_in_reverse(a: RaceResult, b: RaceResult) ->
 pub fn rows_sort_field_by_field(a: Row, b: Row) -> Bool {
   claim result
 
-  spec (last_a, last_b) = (a.2.key(:ascending), b.2.key(:ascending))
+  spec (last_a, last_b) = (Sortable.key(a.2, :ascending), Sortable.key(b.2, :ascending))
   spec (rest_a, rest_b) = (a.1.key(:ascending) + last_a, b.1.key(:ascending) + last_b)
   proof scheme.string_comes_first(a.0.value, b.0.value, rest_a, rest_b, :descending)
   proof scheme.string_comes_first(a.1, b.1, last_a, last_b, :ascending)
@@ -189,7 +191,7 @@ pub fn row_survives(row: Row) -> Bool {
 
   // Saying where each field is keeps this quick to prove.
   spec (first, second) = (row.0.value.key(:descending), row.1.key(:ascending))
-  prove key == first + second + row.2.key(:ascending)
+  prove key == first + second + Sortable.key(row.2, :ascending)
   prove key.starts_with(first) and key[first.size..].starts_with(second)
   decoded = decode<Row>(key)
   prove decoded.0.value == row.0.value
@@ -427,8 +429,8 @@ proof fn outcomes_keep_their_order(a: Outcome, b: Outcome, order: Order) {
     prove Sortable.key<Outcome>(b, order)[1..] == scheme.string_field(rule_b, order)
     less_past(Sortable.key<Outcome>(a, order), Sortable.key<Outcome>(b, order), 1)
   } else if a is :finished(laps_a, time_a) and b is :finished(laps_b, time_b) {
-    prove Sortable.key<Outcome>(a, order)[1..] == laps_a.key(order) + time_a.key(order)
-    prove Sortable.key<Outcome>(b, order)[1..] == laps_b.key(order) + time_b.key(order)
+    prove Sortable.key<Outcome>(a, order)[1..] == laps_a.key(order) + Sortable.key(time_a, order)
+    prove Sortable.key<Outcome>(b, order)[1..] == laps_b.key(order) + Sortable.key(time_b, order)
     less_past(Sortable.key<Outcome>(a, order), Sortable.key<Outcome>(b, order), 1)
   }
 }
@@ -473,7 +475,7 @@ proof fn places_keep_their_order(a: [u16], b: [u16]) {
 proof fn first_place_comes_first(places: [u16], order: Order) {
   claim Sortable.key(places, order)
     == if places.first() is some(place) {
-      scheme.tag_field(1, order) + place.key(order) + Sortable.key(places[1..], order)
+      scheme.tag_field(1, order) + Sortable.key(place, order) + Sortable.key(places[1..], order)
     } else {
       scheme.tag_field(0, order)
     }

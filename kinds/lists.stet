@@ -113,3 +113,32 @@ spec fn item_key<T: Sortable>(item: T, order: Order) -> [u8] {
     scheme.tag_field(1, order) + item.key(order)
   }
 }
+
+u8 is Sortable {
+  inline fn key_is_a_byte() -> Bool { true }
+  inline fn key_byte(self) -> u8? { self }
+  inline fn from_key_byte(byte: u8) -> u8? { byte }
+
+  // Plain bytes go a block at a time.
+  spec fn list_key(items: [u8], order: Order) -> [u8] { scheme.string_field(items, order) }
+
+  inline fn write_list_key(items: [u8], edit out: List<u8>, order: Order) {
+    claim out == old out + scheme.string_field(items, order)
+
+    fields.put_string(edit out, items, order)
+  }
+
+  inline fn read_list_key(edit reader: Reader, order: Order) -> List<u8> {
+    claim if succeeds {
+      reader.is_past(scheme.string_field(result, order), old reader)
+    }
+
+    claim every string: List<u8> {
+      if (old reader).is_before(scheme.string_field(string, order)) {
+        succeeds and result == string
+      }
+    }
+
+    reader.string(order)
+  }
+}

@@ -4,55 +4,56 @@ part of regatta_keys
 
 Duration is Sortable {
   inline fn unescaped_key_size(self) -> Int { 8 }
-  spec fn key(self, order: Order) -> [u8] { @micros().key(order) }
+  spec fn key(self, order: Order) -> [u8] { Sortable.key(@micros(), order) }
 
   inline fn write(self, edit out: List<u8>, order: Order) {
     claim out == old out + @key(order)
 
-    @micros().write(edit out, order)
+    Sortable.write(@micros(), edit out, order)
   }
 
   inline fn read(edit reader: Reader, order: Order) -> Duration {
     claim if succeeds { reader.is_past(result.key(order), old reader) }
 
     start = reader.at
-    Duration.checked_from_micros(Int.read(edit reader, order))
+    Duration.checked_from_micros(Sortable.read<Int>(edit reader, order))
       else fail Malformed.broken_rule(start)
   }
 }
 
 Moment is Sortable {
   inline fn unescaped_key_size(self) -> Int { 8 }
-  spec fn key(self, order: Order) -> [u8] { @micros().key(order) }
+  spec fn key(self, order: Order) -> [u8] { Sortable.key(@micros(), order) }
 
   inline fn write(self, edit out: List<u8>, order: Order) {
     claim out == old out + @key(order)
 
-    @micros().write(edit out, order)
+    Sortable.write(@micros(), edit out, order)
   }
 
   inline fn read(edit reader: Reader, order: Order) -> Moment {
     claim if succeeds { reader.is_past(result.key(order), old reader) }
 
     start = reader.at
-    Moment.checked_from_micros(Int.read(edit reader, order)) else fail Malformed.broken_rule(start)
+    Moment.checked_from_micros(Sortable.read<Int>(edit reader, order))
+      else fail Malformed.broken_rule(start)
   }
 }
 
 // A Decimal that has a `where` is a wrapper around one of these, so its rule is tested there.
 every Decimal is Sortable {
   inline fn unescaped_key_size(self) -> Int { 8 }
-  spec fn key(self, order: Order) -> [u8] { @units.key(order) }
+  spec fn key(self, order: Order) -> [u8] { Sortable.key(@units, order) }
 
   inline fn write(self, edit out: List<u8>, order: Order) {
     claim out == old out + @key(order)
 
-    @units.write(edit out, order)
+    Sortable.write(@units, edit out, order)
   }
 
   inline fn read(edit reader: Reader, order: Order) -> Self {
     claim if succeeds { reader.is_past(result.key(order), old reader) }
 
-    Self.units(Int.read(edit reader, order))
+    Self.units(Sortable.read<Int>(edit reader, order))
   }
 }
