@@ -5,62 +5,56 @@
 // has the rank that the bits of -0.0 or of another NaN would give, and reading refuses those.
 part of regatta_keys
 
-F64 is Sortable {
-  inline fn unescaped_key_size(self) -> Int { 8 }
-  spec fn key(self, order: Order) -> [u8] { scheme.float_field(@bits(), 8, order) }
+trait FloatingPoint: Float + Ordered {
+  const width: Int
+
+  // These convert to and from `ordered_bits`, which Float doesn't have, in the low `width` bytes.
+  order_bits(self) -> u64 uses nothing
+  from_order_bits(bits: u64) -> Self uses nothing
+
+  spec field(self, order: Order) -> [u8]
+}
+
+every FloatingPoint is Sortable {
+  inline fn rank(number: Self) -> u64 {
+    if number == 0.0 { 1 << (8 * Self.width - 1) } else { number.order_bits() }
+  }
+
+  inline fn unescaped_key_size(self) -> Int { Self.width }
+  spec fn key(self, order: Order) -> [u8] { @field(order) }
 
   inline fn write(self, edit out: List<u8>, order: Order) {
     claim out == old out + @key(order)
 
-    fields.put_integer(edit out, f64_rank(self), 8, order)
+    fields.put_integer(edit out, rank(self), Self.width, order)
   }
 
-  inline fn read(edit reader: Reader, order: Order) -> F64 {
+  inline fn read(edit reader: Reader, order: Order) -> Self {
     claim if succeeds { reader.is_past(result.key(order), old reader) }
-    claim every written: F64 {
+    claim every written: Self {
       if (old reader).is_before(written.key(order)) {
         succeeds and if written.is_nan() { result.is_nan() } else { result == written }
       }
     }
 
     start = reader.at
-    rank = reader.integer(8, order)
-    number = F64.from_ordered_bits(rank)
-    if f64_rank(number) != rank { fail Malformed.broken_rule(start) }
+    stored = reader.integer(Self.width, order) & (u64.max_value() >> (64 - 8 * Self.width))
+    number = Self.from_order_bits(stored)
+    if rank(number) != stored { fail Malformed.broken_rule(start) }
     number
   }
 }
 
-inline fn f64_rank(number: F64) -> u64 {
-  if number == 0.0 { 1 << 63 } else { number.ordered_bits() }
+F64 is FloatingPoint {
+  width = 8
+  inline fn order_bits(self) -> u64 { @ordered_bits() }
+  inline fn from_order_bits(bits: u64) -> F64 { F64.from_ordered_bits(bits) }
+  spec fn field(self, order: Order) -> [u8] { scheme.float_field(@bits(), 8, order) }
 }
 
-F32 is Sortable {
-  inline fn unescaped_key_size(self) -> Int { 4 }
-  spec fn key(self, order: Order) -> [u8] { scheme.float_field(@bits(), 4, order) }
-
-  inline fn write(self, edit out: List<u8>, order: Order) {
-    claim out == old out + @key(order)
-
-    fields.put_integer(edit out, f32_rank(self), 4, order)
-  }
-
-  inline fn read(edit reader: Reader, order: Order) -> F32 {
-    claim if succeeds { reader.is_past(result.key(order), old reader) }
-    claim every written: F32 {
-      if (old reader).is_before(written.key(order)) {
-        succeeds and if written.is_nan() { result.is_nan() } else { result == written }
-      }
-    }
-
-    start = reader.at
-    rank = u32.wrap(reader.integer(4, order))
-    number = F32.from_ordered_bits(rank)
-    if f32_rank(number) != rank { fail Malformed.broken_rule(start) }
-    number
-  }
-}
-
-inline fn f32_rank(number: F32) -> u32 {
-  if number == 0.0 { 1 << 31 } else { number.ordered_bits() }
+F32 is FloatingPoint {
+  width = 4
+  inline fn order_bits(self) -> u64 { @ordered_bits() }
+  inline fn from_order_bits(bits: u64) -> F32 { F32.from_ordered_bits(u32.wrap(bits)) }
+  spec fn field(self, order: Order) -> [u8] { scheme.float_field(@bits(), 4, order) }
 }
