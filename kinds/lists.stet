@@ -5,46 +5,46 @@ part of regatta_keys
 const list_end: u8 = 0
 const next_item: u8 = 1
 
-List<T: Sortable> is Sortable {
-  fn key_summary() -> Summary { list_summary<T>() }
-  inline fn unescaped_key_size(self) -> Int { unescaped_list_size(self) }
-  spec fn key(self, order: Order) -> [u8] { T.list_key(self, order) }
+// A borrowed list has the key of an owned one.
+trait Sequence {
+  type Item: Sortable
+  items(self) -> [Self.Item] uses nothing
+}
+
+every Sequence is Sortable {
+  fn key_summary() -> Summary {
+    // This comes first, since `key_is_a_byte` would never return for a type that contains itself.
+    summary = Self.Item.key_summary()
+    Summary { ..summary, has_string: summary.has_string or Self.Item.key_is_a_byte() }
+  }
+
+  inline fn unescaped_key_size(self) -> Int {
+    var size = @items().size + 1
+    if not Self.Item.key_is_a_byte() {
+      for item in @items() { size = size.saturating_add(item.unescaped_key_size()) }
+    }
+
+    size
+  }
 
   inline fn write(self, edit out: List<u8>, order: Order) {
-    T.write_list_key(self, edit out, order)
+    Self.Item.write_list_key(@items(), edit out, order)
   }
+}
+
+List<T: Sortable> is Sequence, Sortable {
+  inline fn items(self) -> [T] { self }
+  spec fn key(self, order: Order) -> [u8] { T.list_key(self, order) }
 
   inline fn read(edit reader: Reader, order: Order) -> List<T> {
     T.read_list_key(edit reader, order)
   }
 }
 
-// A borrowed list has the key of an owned one, and is decoded as one.
-Slice<T: Sortable> is Sortable {
-  fn key_summary() -> Summary { list_summary<T>() }
-  inline fn unescaped_key_size(self) -> Int { unescaped_list_size(self) }
+Slice<T: Sortable> is Sequence, Sortable {
+  inline fn items(self) -> [T] { self }
   spec fn key(self, order: Order) -> [u8] { T.list_key(self, order) }
-
-  inline fn write(self, edit out: List<u8>, order: Order) {
-    T.write_list_key(self, edit out, order)
-  }
-
   fn read(edit _reader: Reader, _order: Order) -> [T] { borrow_was_decoded() }
-}
-
-fn list_summary<T: Sortable>() -> Summary fails Refused {
-  // This comes first, since `key_is_a_byte` would never return for a type that contains itself.
-  items = T.key_summary()
-  Summary { ..items, has_string: items.has_string or T.key_is_a_byte() }
-}
-
-inline fn unescaped_list_size<T: Sortable>(items: [T]) -> Int {
-  var size = items.size + 1
-  if not T.key_is_a_byte() {
-    for item in items { size = size.saturating_add(item.unescaped_key_size()) }
-  }
-
-  size
 }
 
 inline fn write_items<T: Sortable>(items: [T], edit out: List<u8>, order: Order) {
