@@ -148,7 +148,7 @@ simd fn put_any_string(edit out: List<u8>, string: [u8], order: Order) {
     rest = rest[size..]
   }
 
-  out.push(terminator ^ u8.wrap(order.mask()))
+  put_terminator(edit out, order)
 }
 
 // Escapes come at places that can't be predicted, so this doesn't branch on them. It stores an
@@ -182,6 +182,13 @@ pub inline fn put_string_byte(edit out: List<u8>, byte: u8, order: Order) {
   } else {
     out.push(byte ^ mask)
   }
+}
+
+// Ends a string that was appended in that way.
+pub inline fn put_terminator(edit out: List<u8>, order: Order) {
+  claim out == old out + [scheme.stored(0, order)]
+
+  out.push(terminator ^ u8.wrap(order.mask()))
 }
 
 pub type Reader { input: [u8], pub readonly at: Size } where at <= input.size

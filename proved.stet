@@ -96,6 +96,13 @@ fn write_both_ways<T: Sortable>(earlier: [u8], value: T) -> (List<u8>, List<u8>)
   (encode(value), buffer)
 }
 
+// The spec of a list asks the code whether its items are bytes, so this says that a u8 is one.
+pub fn byte_lists_are_strings(bytes: List<u8>) -> List<u8> {
+  claim result == scheme.string_field(bytes, :ascending)
+
+  encode(bytes)
+}
+
 // Bytes that no value could have produced are refused.
 pub fn only_keys_are_accepted(bytes: [u8]) -> Bool {
   claim result

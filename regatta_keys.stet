@@ -18,7 +18,7 @@ import ./type_checks { Summary }
 
 // Each kind of field meets Sortable in a file of its own.
 part kinds/integers, kinds/floats, kinds/times, kinds/strings
-part kinds/records, kinds/choices, kinds/lists
+part kinds/records, kinds/choices, kinds/lists, kinds/byte_lists
 
 pub type Order = fields.Order
 pub type Malformed = fields.Malformed
@@ -44,24 +44,18 @@ pub trait Sortable reads, builds {
   internal write(self, edit out: List<u8>, order: Order)
   internal read(edit reader: Reader, order: Order) -> Self fails Malformed
 
-  // True for a u8, even inside wrappers. A list of those is a string.
+  // A list of bytes is a string. kinds/byte_lists.stet gives that rule, and the reason for these.
   internal key_is_a_byte() -> Bool uses nothing { false }
-
-  // These convert such an item. They return none for any other type, or a byte that breaks a rule.
   internal key_byte(self) -> u8? { none }
   internal from_key_byte(_byte: u8) -> Self? { none }
+  internal spec string_of(items: [Self]) -> [u8] { joined_keys(items) }
 
-  // A line has to be for every List, so the items' type chooses the code. Only u8 has its own.
-  internal spec list_key(items: [Self], order: Order) -> [u8] {
-    items_key(items, order) + scheme.tag_field(0, order)
+  internal write_string(items: [Self], edit out: List<u8>, order: Order) {
+    write_byte_by_byte(items, edit out, order)
   }
 
-  internal write_list_key(items: [Self], edit out: List<u8>, order: Order) {
-    write_items(items, edit out, order)
-  }
-
-  internal read_list_key(edit reader: Reader, order: Order) -> List<Self> fails Malformed {
-    read_items<Self>(edit reader, order)
+  internal read_string(edit reader: Reader, order: Order) -> List<Self> fails Malformed {
+    read_byte_by_byte<Self>(edit reader, order)
   }
 
   else "A key's field can be an integer, a float, a Decimal, a Duration, a Moment, a Bool, a string, or a record, tuple, variant, optional or list of those."

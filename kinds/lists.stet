@@ -1,5 +1,5 @@
-// The keys of lists. An ordinary list has a marker before each item, and a list of unsigned bytes
-// is a string. Both end in a zero, which sorts before any item.
+// The keys of lists. Each item has a marker before it, and the list ends in a lower one, so it
+// comes before a longer list that starts with it. byte_lists.stet has the one exception.
 part of regatta_keys
 
 const list_end: u8 = 0
@@ -9,6 +9,7 @@ const next_item: u8 = 1
 trait Sequence {
   type Item: Sortable
   items(self) -> [Self.Item] uses nothing
+  from_items(take items: List<Self.Item>) -> Self uses nothing
 }
 
 every Sequence is Sortable {
@@ -28,37 +29,44 @@ every Sequence is Sortable {
   }
 
   inline fn write(self, edit out: List<u8>, order: Order) {
-    Self.Item.write_list_key(@items(), edit out, order)
+    if Self.Item.key_is_a_byte() {
+      Self.Item.write_string(@items(), edit out, order)
+    } else {
+      write_items(@items(), edit out, order)
+    }
+  }
+
+  inline fn read(edit reader: Reader, order: Order) -> Self {
+    items = if Self.Item.key_is_a_byte() {
+      Self.Item.read_string(edit reader, order)
+    } else {
+      read_items<Self.Item>(edit reader, order)
+    }
+
+    Self.from_items(items)
   }
 }
 
 List<T: Sortable> is Sequence, Sortable {
   inline fn items(self) -> [T] { self }
-  spec fn key(self, order: Order) -> [u8] { T.list_key(self, order) }
-
-  inline fn read(edit reader: Reader, order: Order) -> List<T> {
-    T.read_list_key(edit reader, order)
-  }
+  inline fn from_items(take items: List<T>) -> List<T> { items }
+  spec fn key(self, order: Order) -> [u8] { list_key(self, order) }
 }
 
 Slice<T: Sortable> is Sequence, Sortable {
   inline fn items(self) -> [T] { self }
-  spec fn key(self, order: Order) -> [u8] { T.list_key(self, order) }
-  fn read(edit _reader: Reader, _order: Order) -> [T] { borrow_was_decoded() }
+  fn from_items(take _items: List<T>) -> [T] { borrow_was_decoded() }
+  spec fn key(self, order: Order) -> [u8] { list_key(self, order) }
 }
 
 inline fn write_items<T: Sortable>(items: [T], edit out: List<u8>, order: Order) {
-  claim out == old out + items_key(items, order) + scheme.tag_field(0, order)
+  claim out == old out + marked_keys(items, order) + scheme.tag_field(0, order)
 
   for at, item in items {
-    invariant out == old out + items_key(items[..at], order)
+    invariant out == old out + marked_keys(items[..at], order)
 
-    if item.key_byte() is some(byte) {
-      fields.put_string_byte(edit out, byte, order)
-    } else {
-      fields.put_tag(edit out, next_item, order)
-      item.write(edit out, order)
-    }
+    fields.put_tag(edit out, next_item, order)
+    item.write(edit out, order)
   }
 
   fields.put_tag(edit out, list_end, order)
@@ -66,28 +74,12 @@ inline fn write_items<T: Sortable>(items: [T], edit out: List<u8>, order: Order)
 
 inline fn read_items<T: Sortable>(edit reader: Reader, order: Order) -> List<T> fails Malformed {
   claim if succeeds {
-    reader.is_past(items_key(result, order) + scheme.tag_field(0, order), old reader)
+    reader.is_past(marked_keys(result, order) + scheme.tag_field(0, order), old reader)
   }
 
   var items = List<T>()
-  if T.key_is_a_byte() {
-    at_start = copy reader
-    string = reader.string(order)
-    items.reserve(string.size)
-    for at, byte in string {
-      invariant items_key(items, order) == scheme.escaped(string[..at], order)
-
-      item =
-        T.from_key_byte(byte) else fail Malformed.broken_rule(at_start.offset_in_string(at, order))
-
-      items.push(item)
-    }
-
-    return items
-  }
-
   loop {
-    invariant reader.is_past(items_key(items, order), old reader)
+    invariant reader.is_past(marked_keys(items, order), old reader)
     decreases reader.rest().size
 
     if reader.tag(2, order) == list_end { return items }
@@ -95,50 +87,22 @@ inline fn read_items<T: Sortable>(edit reader: Reader, order: Order) -> List<T> 
   }
 }
 
-// If nothing in the package gave those two a type, `stet add` would try their claims for one about
-// which nothing is known, and fail. test/caller.sh checks that it doesn't.
-internal fn rewritten_flags(key: [u8]) -> List<u8> fails Malformed {
-  encode(decode<List<Bool>>(key))
+// Nothing calls this, but `stet add` needs it. Unless the package itself gives a type to
+// `write_items` and `read_items`, and to `write_byte_by_byte` and `read_byte_by_byte`, their claims
+// are tried for a type about which nothing is known, and fail. test/caller.sh would notice.
+internal fn give_list_claims_a_type(key: [u8]) -> List<u8> fails Malformed {
+  encode(decode<(List<Bool>, List<Box<u8>>)>(key))
+}
+
+spec fn list_key<T: Sortable>(items: [T], order: Order) -> [u8] {
+  if T.key_is_a_byte() {
+    scheme.string_field(T.string_of(items), order)
+  } else {
+    marked_keys(items, order) + scheme.tag_field(0, order)
+  }
 }
 
 // A list's key, up to its end marker.
-spec fn items_key<T: Sortable>(items: [T], order: Order) -> [u8] {
-  items.flat_map(item => item_key(item, order))
-}
-
-spec fn item_key<T: Sortable>(item: T, order: Order) -> [u8] {
-  if T.key_is_a_byte() {
-    scheme.escaped(item.key(:ascending), order)
-  } else {
-    scheme.tag_field(1, order) + item.key(order)
-  }
-}
-
-u8 is Sortable {
-  inline fn key_is_a_byte() -> Bool { true }
-  inline fn key_byte(self) -> u8? { self }
-  inline fn from_key_byte(byte: u8) -> u8? { byte }
-
-  // Plain bytes go a block at a time.
-  spec fn list_key(items: [u8], order: Order) -> [u8] { scheme.string_field(items, order) }
-
-  inline fn write_list_key(items: [u8], edit out: List<u8>, order: Order) {
-    claim out == old out + scheme.string_field(items, order)
-
-    fields.put_string(edit out, items, order)
-  }
-
-  inline fn read_list_key(edit reader: Reader, order: Order) -> List<u8> {
-    claim if succeeds {
-      reader.is_past(scheme.string_field(result, order), old reader)
-    }
-
-    claim every string: List<u8> {
-      if (old reader).is_before(scheme.string_field(string, order)) {
-        succeeds and result == string
-      }
-    }
-
-    reader.string(order)
-  }
+spec fn marked_keys<T: Sortable>(items: [T], order: Order) -> [u8] {
+  items.flat_map(item => scheme.tag_field(1, order) + item.key(order))
 }
