@@ -16,7 +16,9 @@ import ./fields { Reader }
 import ./scheme
 import ./type_checks { Summary }
 
-// Each kind of field meets Sortable in a file of its own.
+// Each kind of field meets Sortable in a file of its own. Where several types are of one kind, a
+// small trait holds what differs, and one block has their code. But each of those types spells out
+// its own spec, which uses none of that trait's code, so that a slip can't change both.
 part kinds/integers, kinds/floats, kinds/times, kinds/strings
 part kinds/records, kinds/choices, kinds/lists, kinds/byte_lists
 

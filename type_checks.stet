@@ -33,8 +33,8 @@ pub fn Summary.of_fields(
     if field.skips_a_field { altered.push(name) } else { whole.push(name) }
   }
 
-  if summary.skips_a_field
-      and rules.first_where(rule => may_see_altered(rule.source, whole, altered)) is some(rule) {
+  if altered.is_empty() { return summary }
+  if rules.first_where(rule => may_see_altered(rule.source, whole, altered)) is some(rule) {
     reason = "{type_name} can't be decoded, since its rule `{rule.source}` may depend on a "
       + "skipped field. Put that field in the key, or decode a tuple of the others."
     summary.include(Summary { why_undecodable: reason })

@@ -5,6 +5,7 @@
 // has the rank that the bits of -0.0 or of another NaN would give, and reading refuses those.
 part of regatta_keys
 
+// What differs between F64 and F32.
 trait FloatingPoint: Float + Ordered {
   const width: Int
 

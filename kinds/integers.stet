@@ -11,7 +11,6 @@ trait Integer {
   low_bits(self) -> u64 uses nothing
   from_low_bits(bits: u64) -> Self uses nothing
 
-  // The key that proofs hold the code to. It uses none of the above, so a slip there is caught.
   spec field(self, order: Order) -> [u8]
 }
 

@@ -5,7 +5,7 @@ part of regatta_keys
 const list_end: u8 = 0
 const next_item: u8 = 1
 
-// A borrowed list has the key of an owned one.
+// What differs between an owned list and a borrowed one, which have the same key.
 trait Sequence {
   type Item: Sortable
   items(self) -> [Self.Item] uses nothing

@@ -1,4 +1,8 @@
 // The keys of records and tuples, and of the types that wrap another.
+//
+// A wrapper is treated as a record with one field, which has no order of its own. The two blocks
+// repeat each other because code that goes through a type's parts has to be written for one shape.
+// Only a wrapper passes on the members for bytes, so a record of one u8 isn't a byte.
 part of regatta_keys
 
 // The key of a tuple or a record is its fields' keys, one after another.
@@ -45,7 +49,8 @@ every record of Sortable is Sortable {
   }
 }
 
-// A refined or distinct type has the key of the type beneath it.
+// A refined or distinct type has the key of the type beneath it, and a Box or a Frozen has that of
+// what it holds.
 every wrapper of Sortable is Sortable {
   fn key_summary() -> Summary {
     type_checks.check_nesting(Self.facts.name, Self.facts.nests)

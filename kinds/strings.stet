@@ -2,6 +2,7 @@
 // names. fields.stet escapes their bytes.
 part of regatta_keys
 
+// What Text and Str each give, apart from how they're read.
 trait Textual { borrowed(self) -> Str uses nothing }
 
 every Textual is Sortable {

@@ -2,6 +2,7 @@
 // them no parts, so the code for other distinct types can't reach it.
 part of regatta_keys
 
+// What differs between the three.
 trait Counted {
   count(self) -> Int uses nothing
 
