@@ -97,7 +97,7 @@ pub proof fn strings_decide_the_order(
 // The same, for any two strings that end their keys.
 pub proof fn strings_keep_their_order(a: [u8], b: [u8]) {
   claim string_field(a, :ascending).less(string_field(b, :ascending)) == a.less(b)
-  claim string_field(a, :descending).less(string_field(b, :descending)) == b.less(a)
+  claim string_field(b, :descending).less(string_field(a, :descending)) == a.less(b)
 
   if a.less(b) {
     strings_decide_the_order(a, b, [], [], :ascending)
