@@ -33,3 +33,35 @@ pub fn expect_sorted_keys<T: Sortable + Owned + Equal + Copy>(run: [(T, Str)]) {
 
   for i in 1..run.size { expect hex(run[i - 1].1) < hex(run[i].1) }
 }
+
+// Those that mean something as a tag or in a string, in either order, and some that aren't UTF-8.
+const damaging_bytes: [u8] = [0x00, 0x01, 0x02, 0x03, 0x80, 0xc3, 0xfc, 0xfd, 0xfe, 0xff]
+
+// Cuts a value's key short at each place, and drops, changes or adds a byte there. The work grows
+// with the square of the key's size.
+pub fn expect_damage_is_noticed<T: Sortable + Owned + Equal>(value: T) {
+  key = encode(value)
+  for at in 0..key.size {
+    expect decode<T>(key[..at]) fails :truncated(start) and start <= at
+    expect_refused_or_exact<T>(key[..at] + key[at + 1..])
+    for byte in damaging_bytes {
+      expect_refused_or_exact<T>(key[..at] + [byte] + key[at + 1..])
+      expect_refused_or_exact<T>(key[..at] + [byte] + key[at..])
+    }
+  }
+}
+
+// Checks that both ways of decoding agree, and accept only the key of what they return.
+fn expect_refused_or_exact<T: Sortable + Owned + Equal>(bytes: [u8]) {
+  (other, size) = decode_first<T>(bytes) catch problem {
+    expect decode<T>(bytes) fails refusal and refusal == problem
+    return
+  }
+
+  expect encode(other) == bytes[..size]
+  if size == bytes.size {
+    expect decode<T>(bytes) == other
+  } else {
+    expect decode<T>(bytes) fails :trailing_bytes(at) and at == size
+  }
+}

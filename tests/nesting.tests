@@ -1,5 +1,6 @@
 // Nests every kind of field, and compares its keys' order with the rules in README.md.
-import regatta_keys { Descending, Sortable, decode, decode_first, encode }
+import regatta_keys { Descending, Sortable, decode, encode }
+import ./helpers { expect_damage_is_noticed }
 
 // Few enough values that fields often tie, with the bytes that look like tags in either order.
 type Edge = u8 where it <= 2 or it >= 254
@@ -101,23 +102,6 @@ test "every small card sorts as its value does, whatever follows its legs" {
   cards.push(Card { legs: none, next: 0 })
   cards.sort_with((a, b) => compare_cards(a, b) < 0)
   for i in 1..cards.size { expect_keys_agree(cards[i], cards[i - 1]) }
-}
-
-fn expect_refused_or_exact<T: Sortable + Owned>(bytes: [u8]) {
-  (other, size) = decode_first<T>(bytes) catch _ { return }
-  expect encode(other) == bytes[..size]
-}
-
-fn expect_damage_is_noticed<T: Sortable + Owned>(value: T) {
-  key = encode(value)
-  for at in 0..key.size {
-    expect decode<T>(key[..at]) fails :truncated(start) and start <= at
-    expect_refused_or_exact<T>(key[..at] + key[at + 1..])
-    for byte in [u8(0x00), 0x01, 0x02, 0x03, 0xfc, 0xfd, 0xfe, 0xff] {
-      expect_refused_or_exact<T>(key[..at] + [byte] + key[at + 1..])
-      expect_refused_or_exact<T>(key[..at] + [byte] + key[at..])
-    }
-  }
 }
 
 test "a damaged card is refused, or is exactly the key of another" {

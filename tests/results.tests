@@ -1,5 +1,5 @@
-import regatta_keys { Descending, Malformed, RaceResult, decode, decode_first, encode }
-import ./helpers { expect_sorted_keys, hex }
+import regatta_keys { Descending, Malformed, RaceResult, decode, encode }
+import ./helpers { expect_damage_is_noticed, expect_sorted_keys, hex }
 
 // The race officer's rule, in the spec's words.
 fn ranks_before(a: RaceResult, b: RaceResult) -> Bool {
@@ -72,29 +72,7 @@ test "no time is good enough to make up for a lap, and no lap count changes a bo
 type Class = Text where it.size <= 40
 
 test "a damaged result is refused, or is exactly the key of another" (class: Class, laps: Int) {
-  key = encode(RaceResult { class, laps, corrected_ms: 3_120_000 })
-  for at in 0..key.size {
-    expect decode<RaceResult>(key[..at]) fails :truncated(_)
-    expect_refused_or_exact(key[..at] + key[at + 1..])
-    for byte in [u8(0x00), 0x01, 0x02, 0x80, 0xc3, 0xff] {
-      expect_refused_or_exact(key[..at] + [byte] + key[at + 1..])
-      expect_refused_or_exact(key[..at] + [byte] + key[at..])
-    }
-  }
-}
-
-fn expect_refused_or_exact(bytes: [u8]) {
-  (other, size) = decode_first<RaceResult>(bytes) catch problem {
-    expect decode<RaceResult>(bytes) fails refusal and refusal == problem
-    return
-  }
-
-  expect encode(other) == bytes[..size]
-  if size == bytes.size {
-    expect decode<RaceResult>(bytes) == other
-  } else {
-    expect decode<RaceResult>(bytes) fails :trailing_bytes(at) and at == size
-  }
+  expect_damage_is_noticed(RaceResult { class, laps, corrected_ms: 3_120_000 })
 }
 
 test "a damaged result's refusal says what's wrong, and where" {

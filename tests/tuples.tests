@@ -1,5 +1,5 @@
 import regatta_keys { Descending, RaceResult, Sortable, append, decode, decode_first, encode }
-import ./helpers { expect_same_order, hex }
+import ./helpers { expect_damage_is_noticed, expect_same_order, hex }
 
 // Few enough values that fields often tie.
 type Small = i8 where -1 <= it <= 1
@@ -170,13 +170,5 @@ test "a damaged key is refused, or is exactly the key of another tuple" (
   bytes: ShortBytes,
   n: Int,
 ) {
-  key = encode((Descending(text), bytes, n))
-  for at in 0..key.size {
-    for byte in [u8(0x00), 0x01, 0x02, 0x80, 0xfe, 0xff] {
-      var damaged = copy key
-      damaged[at] = byte
-      other = decode<Row>(damaged) catch _ { continue }
-      expect encode(other) == damaged
-    }
-  }
+  expect_damage_is_noticed<Row>((Descending { value: text }, bytes, n))
 }
