@@ -1,24 +1,12 @@
 // Compares each way of reading a string with the plain version, including why it's refused. Which
 // way is taken depends on the string's length, on its bytes, and on how much input follows it.
-import regatta_keys { Descending, Sortable, decode_first, encode }
+import regatta_keys { encode }
 import sim
 import ./helpers { hex }
-import ./plain { Outcome, outcome }
+import ./plain
+import ./readings
 
-fn expect_outcome<T: Sortable + Owned + Equal + Copy>(bytes: [u8], expected: Outcome<T>) {
-  expect outcome(() => decode_first<T>(bytes)) == expected
-  descending = outcome(() => {
-    (field, size) = decode_first<Descending<T>>(plain.inverted(bytes))
-    (field.value, size)
-  })
-
-  expect descending == expected
-}
-
-fn expect_plain_reading(bytes: [u8]) {
-  expect_outcome(bytes, outcome(() => plain.first_string(bytes)))
-  expect_outcome(bytes, outcome(() => plain.first_text(bytes)))
-}
+fn expect_plain_reading(bytes: [u8]) { expect readings.agree_with_plain(bytes) }
 
 // Nothing, good and bad escapes, the ends of ASCII, an accent, half of one, and an inverted zero.
 const pieces = ["", "01 01", "01 02", "01 03", "01", "02", "7f", "80", "c3 a5", "c3", "ff"]

@@ -55,10 +55,3 @@ pub fn first_text(bytes: [u8]) -> (Text, Size) fails Malformed {
 }
 
 pub fn inverted(bytes: [u8]) -> List<u8> { bytes.map(byte => ~byte) }
-
-// How a reading ended, as a value that can be compared.
-pub type Outcome<T> = decoded((T, Size)) | refused(Malformed)
-
-pub fn outcome<T: Owned>(decode: fn() -> (T, Size) fails Malformed) -> Outcome<T> {
-  :decoded(decode() catch problem { return :refused(problem) })
-}

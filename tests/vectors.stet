@@ -2,7 +2,8 @@
 // lane at a time, so test/vectors.sh runs this on the processor's real instructions.
 import codec
 import regatta_keys { Descending, RaceResult, Sortable, append, decode_first, encode }
-import ./plain { Outcome, outcome }
+import ./plain
+import ./readings { reading }
 
 // Nothing, the special bytes, good and bad escapes, the ends of ASCII, an accent and half of one.
 const pieces: List<List<u8>> = [
@@ -43,25 +44,12 @@ fn check_writing(string: List<u8>) {
   result_key = key + encode((Descending(3), 258))
   check_key(result, result_key)
   check(
-    outcome(() => decode_first<RaceResult>(result_key)) == :decoded((result, result_key.size)),
+    reading(() => decode_first<RaceResult>(result_key)) == :decoded((result, result_key.size)),
     key,
   )
 }
 
-fn check_outcome<T: Sortable + Owned + Equal + Copy>(bytes: [u8], expected: Outcome<T>) {
-  check(outcome(() => decode_first<T>(bytes)) == expected, bytes)
-  descending = outcome(() => {
-    (field, size) = decode_first<Descending<T>>(plain.inverted(bytes))
-    (field.value, size)
-  })
-
-  check(descending == expected, bytes)
-}
-
-fn check_reading(bytes: [u8]) {
-  check_outcome(bytes, outcome(() => plain.first_string(bytes)))
-  check_outcome(bytes, outcome(() => plain.first_text(bytes)))
-}
+fn check_reading(bytes: [u8]) { check(readings.agree_with_plain(bytes), bytes) }
 
 fn letters(count: Size) -> List<u8> { List.filled_by(count, i => u8('a' + i % 26)) }
 
