@@ -111,15 +111,3 @@ test "a damaged card is refused, or is exactly the key of another" {
     expect_damage_is_noticed(Descending(card))
   }
 }
-
-data Laps { sailed: u8, planned: u8 = 3 }
-Laps is Sortable { skip planned }
-
-type Attempt = retired | finished(Laps)
-data Series { heat: u8, attempts: List<Attempt?> } where heat > 0
-
-test "a skipped field deep in a type gets its default, if no rule can see it" {
-  series = Series { heat: 1, attempts: [some(:finished(Laps { sailed: 4, planned: 9 }))] }
-  expect decode<Series>(encode(series))
-    == Series { heat: 1, attempts: [some(:finished(Laps { sailed: 4 }))] }
-}

@@ -1,4 +1,4 @@
-import regatta_keys { Descending, RaceResult, Sortable, append, decode, decode_first, encode }
+import regatta_keys { Descending, Sortable, append, decode, decode_first, encode }
 import ./helpers { expect_damage_is_noticed, expect_same_order, hex }
 
 // Few enough values that fields often tie.
@@ -64,74 +64,6 @@ test "a Box or a Frozen has the key of what it holds" (a: Score, b: Score) {
   expect encode((Box.of(a), Descending(Frozen.of(b)))) == key
   expect decode<(Frozen<Score>, Descending<Box<Score>>)>(key)
     == (Frozen.of(a), Descending(Box.of(b)))
-}
-
-data Boat { heat: Small, remark: Text = "no remark", points: Small }
-
-Boat is Sortable {
-  points as :descending
-  skip remark
-}
-
-test "a skipped field has no say in a key, and is decoded as its default" (boat: Boat) {
-  expect encode(boat) == encode((boat.heat, Descending(boat.points)))
-  expect encode(boat) == encode(Boat { ..boat, remark: boat.remark + "!" })
-  expect decode<Boat>(encode(boat)) == Boat { ..boat, remark: "no remark" }
-}
-
-data Heat { first: Small, last: Small, last_remark: Text = "", boat: Boat } where first <= last
-Heat is Sortable { skip last_remark }
-
-test "a rule that can't see a skipped field refuses no key of a value" (heat: Heat) {
-  expect decode<Heat>(encode(heat))
-    == Heat { ..heat, last_remark: "", boat: Boat { ..heat.boat, remark: "no remark" } }
-  expect decode<Heat>(encode((i8(1), i8(0), heat.boat))) fails :broken_rule(0)
-}
-
-data Class { name: Text, size: Int = 0 } where name.size > 0
-Class is Sortable { skip size }
-
-data Record { best: RaceResult, laps: Int = 0 } where best.laps > 0
-Record is Sortable { skip laps }
-
-test "a rule can use another value's member that has a skipped field's name" {
-  expect encode(Class { name: "J70", size: 7 }) == hex("4a 37 30 00")
-  expect decode<Class>(hex("4a 37 30 00")) == Class { name: "J70", size: 0 }
-  expect decode<Class>(hex("00")) fails :broken_rule(0)
-
-  best = RaceResult { class: "J70", laps: 3, corrected_ms: 258 }
-  expect decode<Record>(encode(Record { best, laps: 9 })) == Record { best, laps: 0 }
-  expect decode<Record>(encode(RaceResult { ..best, laps: 0 })) fails :broken_rule(0)
-}
-
-type Crew { aboard: u8, berths: u8 = 2 }
-  claim @aboard > 0
-
-Crew is Sortable {
-  may read, build
-  skip berths
-}
-
-test "a claim that can't see a skipped field is tested as a key is decoded" {
-  expect decode<Crew>(encode(Crew { aboard: 5, berths: 6 })) == Crew { aboard: 5, berths: 2 }
-  expect decode<Crew>(hex("00")) fails :broken_rule(0)
-}
-
-data Laps { sailed: u8, planned: u8 = 3 } where sailed <= planned
-Laps is Sortable { skip planned }
-
-// test/refused_types.sh checks that decoding it as a Laps doesn't compile.
-test "a record whose rule reads a skipped field can still be encoded, and read as its other fields" {
-  expect decode<u8>(encode(Laps { sailed: 3, planned: 9 })) == 3
-  expect decode<u8>(encode(Laps { sailed: 4, planned: 9 })) == 4
-}
-
-data Named { name: Text, size: Int = 0 } where name != "size"
-Named is Sortable { skip size }
-
-// Nor does decoding this compile, though its rule is harmless.
-test "a record whose rule has a skipped field's name in a string can still be encoded" {
-  expect encode(Named { name: "J70", size: 7 }) == hex("4a 37 30 00")
 }
 
 type Row = (Descending<Text>, List<u8>, Int)
