@@ -1,11 +1,19 @@
-// Nests every kind of field, and compares its keys' order with the rules in README.md.
+// Nests records, choices, optionals and lists of bytes, booleans, texts, floats and times, and
+// compares their keys' order with the rules in README.md.
 import regatta_keys { Descending, Sortable, decode, encode }
 import ./helpers { expect_damage_is_noticed }
 
 // Few enough values that fields often tie, with the bytes that look like tags in either order.
 type Edge = u8 where it <= 2 or it >= 254
 
-type Leg = sailed(Descending<Edge?>, List<Edge>) | missed | protested(List<Bool?>, Edge)
+type Factor = F32 where -1.0 <= it <= 1.0
+
+type Leg =
+  | sailed(Descending<Edge?>, List<Edge>)
+  | missed
+  | protested(List<Bool?>, Edge)
+  | redressed(List<Descending<Text>>, Factor?, Duration)
+
 Leg is Sortable { protested as :descending }
 
 data Card { legs: List<Frozen<Leg>>?, next: Edge }
@@ -32,9 +40,10 @@ fn compare_lists<T>(a: [T], b: [T], compare_items: fn(T, T) -> Int) -> Int {
 }
 
 table position(leg: Leg) -> Int {
-  :sailed(_, _)    => 0
-  :missed          => 1
-  :protested(_, _) => 2
+  :sailed(_, _)       => 0
+  :missed             => 1
+  :protested(_, _)    => 2
+  :redressed(_, _, _) => 3
 }
 
 fn compare_legs(a: Leg, b: Leg) -> Int {
@@ -44,6 +53,10 @@ fn compare_legs(a: Leg, b: Leg) -> Int {
     (:protested(votes_a, rule_a), :protested(votes_b, rule_b)) => -in_turn(
       compare_lists(votes_a, votes_b, (x, y) => compare_optionals(x, y, compare)),
       compare(rule_a, rule_b),
+    )
+    (:redressed(notes_a, factor_a, time_a), :redressed(notes_b, factor_b, time_b)) => in_turn(
+      compare_lists(notes_a, notes_b, (x, y) => compare(y.value, x.value)),
+      in_turn(compare_optionals(factor_a, factor_b, compare), compare(time_a, time_b)),
     )
     else => compare(position(a), position(b))
   }
@@ -88,6 +101,13 @@ fn small_legs() -> List<Leg> {
     legs.push(:protested(votes, 255))
   }
 
+  for notes in lists_of_up_to_two([Descending(Text("")), Descending(Text("\u{0}"))]) {
+    legs.push(:redressed(notes, -0.5, 1us))
+    legs.push(:redressed(notes, none, -1us))
+  }
+
+  legs.push(:redressed([], 0.5, -1us))
+  legs.push(:redressed([], 0.5, 1us))
   legs
 }
 
