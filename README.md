@@ -268,7 +268,7 @@ A key with a string in it goes through vector code. That has one source, which n
 |-|-|
 | x86-64 with AVX-512 | Yes, if the machine that runs the tests has it |
 | x86-64 with AVX2 | Yes, if that machine has AVX2, by a build with `--no-avx512` |
-| Older x86-64 | Only if the tests are run on such a machine. tests/vectors.stet has passed by hand, with AVX hidden by a debugger |
+| Older x86-64 | Only if the tests are run on such a machine. test/vectors.stet has passed by hand, with AVX hidden by a debugger |
 | arm64 | Only if the tests are run on such a machine, which they haven't been |
 | JavaScript and Wasm | Only if you run `stet test --js` or `stet test --wasm` |
 

@@ -3,13 +3,8 @@
 # A claim in the wrong place can pass our own proofs, and be false or too slow to prove for its types.
 set -eu
 
-package=$PWD
-folder=$(mktemp -d)
-trap 'rm -rf "$folder"' EXIT
-cd "$folder"
+. test/outside_program.sh
 
-stet new . tool empty
-stet add "$package" club/regatta_keys
 cat > src/main.stet <<'END'
 import club/regatta_keys { RaceResult, Sortable, decode, encode }
 

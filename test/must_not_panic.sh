@@ -3,13 +3,8 @@
 # kind of field, alone and in a list, and through all four calls.
 set -eu
 
-package=$PWD
-folder=$(mktemp -d)
-trap 'rm -rf "$folder"' EXIT
-cd "$folder"
+. test/outside_program.sh
 
-stet new . tool empty
-stet add "$package" club/regatta_keys
 cat > src/main.stet <<'END'
 must not panic
 

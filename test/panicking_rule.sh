@@ -4,13 +4,7 @@
 # So does `must not panic`.
 set -eu
 
-package=$PWD
-folder=$(mktemp -d)
-trap 'rm -rf "$folder"' EXIT
-cd "$folder"
-
-stet new . tool empty
-stet add "$package" club/regatta_keys
+. test/outside_program.sh
 
 # Takes a rule about an Int, and proves a program that decodes one.
 prove_with_rule() {

@@ -7,6 +7,6 @@ folder=$(mktemp -d)
 trap 'rm -rf "$folder"' EXIT
 
 for flag in "" --no-avx512; do
-  stet build tests/vectors.stet $flag -o "$folder/vectors"
+  stet build test/vectors.stet $flag -o "$folder/vectors"
   "$folder/vectors"
 done

@@ -1,5 +1,5 @@
 // Compares the package's readers of strings with the plain version's, for blocks.tests and for
-// vectors.stet.
+// test/vectors.stet.
 import regatta_keys { Descending, Malformed, Sortable, decode_first }
 import ./plain
 

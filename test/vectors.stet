@@ -2,8 +2,8 @@
 // lane at a time, so test/vectors.sh runs this on the processor's real instructions.
 import codec
 import regatta_keys { Descending, RaceResult, Sortable, append, decode_first, encode }
-import ./plain
-import ./readings { reading }
+import ../tests/plain
+import ../tests/readings { reading }
 
 // Nothing, the special bytes, good and bad escapes, the ends of ASCII, an accent and half of one.
 const pieces: List<List<u8>> = [
