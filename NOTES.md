@@ -9,5 +9,4 @@
 6. Five million results encode and decode in a second or two, even if each holds a choice or a rating. So do a million standings of ten places each.
 
 ## Other rules
-- `RaceResult` accepts any Int for laps and for time. Whether a result makes sense is the caller's business.
 - A list of refined bytes is read as a string before its items' rules are tested. So if it has a bad escape or no terminator, that's the refusal, even when an earlier byte breaks a rule.
