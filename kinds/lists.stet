@@ -63,6 +63,7 @@ inline fn write_items<T: Sortable>(items: [T], edit out: List<u8>, order: Order)
   claim out == old out + marked_keys(items, order) + scheme.tag_field(0, order)
 
   for at, item in items {
+    // The output so far is the marked keys of the items that are done.
     invariant out == old out + marked_keys(items[..at], order)
 
     fields.put_tag(edit out, next_item, order)
