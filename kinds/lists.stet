@@ -59,7 +59,10 @@ Slice<T: Sortable> is Sequence, Sortable {
   spec fn key(self, order: Order) -> [u8] { list_key(self, order) }
 }
 
-inline fn write_items<T: Sortable>(items: [T], edit out: List<u8>, order: Order) {
+// These two aren't inline, or each case of a choice would get a copy of its items' code. Choices
+// that nest through lists would then take as long to build as those that nest directly.
+
+fn write_items<T: Sortable>(items: [T], edit out: List<u8>, order: Order) {
   claim out == old out + marked_keys(items, order) + scheme.tag_field(0, order)
 
   for at, item in items {
@@ -73,7 +76,7 @@ inline fn write_items<T: Sortable>(items: [T], edit out: List<u8>, order: Order)
   fields.put_tag(edit out, list_end, order)
 }
 
-inline fn read_items<T: Sortable>(edit reader: Reader, order: Order) -> List<T> fails Malformed {
+fn read_items<T: Sortable>(edit reader: Reader, order: Order) -> List<T> fails Malformed {
   claim if succeeds {
     reader.is_past(marked_keys(result, order) + scheme.tag_field(0, order), old reader)
   }
